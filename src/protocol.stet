@@ -1,0 +1,37 @@
+// Parses a line into a request. README.md describes the protocol.
+import ./network { Demand, Report, Station }
+
+pub type Request = report(Report)
+
+// Why a request was refused. The caller gets "ERR" and the case's name.
+pub type Refusal =
+  | unknown    // There's no such command.
+  | bad        // The arguments are malformed or out of range.
+  | forbidden  // The command isn't for this caller.
+
+// Returns the token in a connection's first line.
+pub fn parse_hello(line: [u8]) -> Str? { (try line.utf8()).strip_prefix("HELLO ") }
+
+pub fn parse(line: [u8]) -> Request {
+  text = line.utf8() else fail Refusal.unknown
+  match text.words().list() {
+    ["REPORT", send, to, hears] => :report(Report {
+      demand: Demand.of(parse_number(field("send", send))) else fail Refusal.bad,
+      next_hop: parse_station(field("to", to)),
+      hears: parse_stations(field("hears", hears)),
+    })
+    ["REPORT", ..] => fail Refusal.bad
+    else => fail Refusal.unknown
+  }
+}
+
+fn field(name: Str, word: Str) -> Text { word.strip_prefix("{name}=") else fail Refusal.bad }
+
+fn parse_number(word: Str) -> Int { word.parse_digits(10) else fail Refusal.bad }
+
+pub fn parse_station(word: Str) -> Station { Station.of(parse_number(word)) else fail Refusal.bad }
+
+fn parse_stations(word: Str) -> Set<Station> {
+  if word == "-" { return Set() }
+  Set.of(word.split(',').map(part => parse_station(part)))
+}

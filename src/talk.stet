@@ -1,0 +1,78 @@
+// Handles one connection. A write gets its reply only once it's on disk.
+import error
+import net
+import server/auth_throttle
+import server/config
+import server/listener
+import ./network { post, Station }
+import ./protocol { Refusal, Request }
+import ./state
+
+const max_line_size = 2_048  // A report that names every station takes under half of this.
+
+pub const options: listener.Options = listener.Options {
+  idle_timeout: 30s,
+  request_read_timeout: 1m,
+  shutdown_timeout: 4s,
+  files_per_connection: 0,
+}
+
+pub fn handle_connection(edit connection: listener.Connection, tokens: config.Tokens) {
+  caller = sign_in(edit connection, tokens) else return
+  connection.send("OK station={caller}\n")
+  connection.idle_timeout = forever  // A station may only listen. TCP keepalive drops a dead one.
+  loop {
+    connection.mark_idle()
+    line = connection.read_line(max_line_size)
+    reply = respond(caller, protocol.parse(line)) catch e {
+      match e {
+        // The caller may be speaking another protocol, so its later lines mustn't run as commands.
+        Refusal(:unknown) => return connection.send("ERR unknown\n")
+        Refusal(reason) => "ERR {reason.name}"
+        error.Error(failure) => {
+          Log.line("can't save a change: {failure}")
+          return connection.send("ERR down\n")
+        }
+      }
+    }
+
+    connection.send("{reply}\n")
+  }
+}
+
+// Returns the station whose token is in the first line, or tells the caller why there's none.
+fn sign_in(edit connection: listener.Connection, tokens: config.Tokens) -> Station? {
+  connection.mark_idle()
+  line = connection.read_line(max_line_size)
+  token = protocol.parse_hello(line) else {
+    connection.send("ERR hello\n")
+    return none
+  }
+
+  match auth_throttle.verify_token_text(connection.socket, token, tokens) {
+    :valid(name) => return protocol.parse_station(name) catch _ { panic("main checked the names") }
+    :invalid => connection.send("ERR token\n")
+    :try_later => connection.send("ERR busy\n")
+  }
+
+  none
+}
+
+fn respond(caller: Station, request: Request) -> Text {
+  match request {
+    :report(report) => {
+      if caller == post { fail Refusal.forbidden }
+      if report.next_hop == caller or report.hears.has(caller) { fail Refusal.bad }
+      state.change(network => network.reports.put(caller, report))
+      "OK"
+    }
+  }
+}
+
+pub fn send_goodbye(socket: net.Conn, reason: listener.EndReason) {
+  match reason {
+    :full => _ = Net.write(socket, "ERR busy\n")
+    :too_long => _ = Net.write(socket, "ERR long\n")
+    :draining | :idle | :stopped(_) | :closed | :aborted => {}
+  }
+}
