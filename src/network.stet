@@ -15,3 +15,7 @@ pub data Report { demand: Demand, next_hop: Station, hears: Set<Station> }
 pub data Network { reports: Map<Station, Report> = Map() }
 
 pub Network is store.Row
+
+pub fn Network.demand(self, station: Station) -> Demand { @reports.get(station)?.demand else 0 }
+
+pub fn Network.next_hop(self, station: Station) -> Station? { @reports.get(station)?.next_hop }

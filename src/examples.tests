@@ -1,0 +1,15 @@
+// Networks for the tests to share.
+import ./network { Demand, Network, Report, Station }
+
+pub fn report(demand: Demand, next_hop: Station, hears: [Station] = []) -> Report {
+  Report { demand, next_hop, hears: Set.of(hears) }
+}
+
+pub fn network_of(reports: List<(Station, Report)>) -> Network {
+  Network { reports: Map.of_pairs(reports) }
+}
+
+// Station 1 forwards to the post, 2 forwards to 1, and so on.
+pub fn chain(demands: [Demand]) -> Network {
+  network_of(List.filled_by(demands.size, i => (Station(i + 1), report(demands[i], i))))
+}
