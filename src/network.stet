@@ -19,3 +19,58 @@ pub Network is store.Row
 pub fn Network.demand(self, station: Station) -> Demand { @reports.get(station)?.demand else 0 }
 
 pub fn Network.next_hop(self, station: Station) -> Station? { @reports.get(station)?.next_hop }
+
+// One side's word is enough for a link, since a signal that only carries one way still interferes.
+pub spec fn Network.has_link(self, a: Station, b: Station) -> Bool {
+  (@reports.get(a) is some(of_a) and (of_a.hears.has(b) or of_a.next_hop == b))
+    or (@reports.get(b) is some(of_b) and (of_b.hears.has(a) or of_b.next_hop == a))
+}
+
+pub spec fn Network.within_two_hops(self, a: Station, b: Station) -> Bool {
+  a != b
+    and (@has_link(a, b)
+      or any middle in 0..station_count { @has_link(a, middle) and @has_link(middle, b) })
+}
+
+fn Network.names(self, reporter: Station, other: Station) -> Bool {
+  @reports.get(reporter) is some(report) and (report.next_hop == other or report.hears.has(other))
+}
+
+fn Network.neighbors(self, a: Station) -> Set<Station> {
+  claim every b in 0..station_count { result.has(b) == @has_link(a, b) }
+
+  var found = Set<Station>()
+  for b in 0..station_count {
+    if @names(a, b) or @names(b, a) { found.add(b) }
+  }
+
+  found
+}
+
+// Returns, for each station, the others that are within two hops of it.
+pub fn Network.rivals(self) -> List<Set<Station>> {
+  claim result.size == station_count
+  claim every a in 0..station_count {
+    every b in 0..station_count { result[a].has(b) == @within_two_hops(a, b) }
+  }
+
+  links = List.filled_by(station_count, a => @neighbors(a))
+  List.filled_by(station_count, a => rivals_of(links, a))
+}
+
+fn rivals_of(links: [Set<Station>], a: Station) -> Set<Station> {
+  require links.size == station_count
+  claim every b in 0..station_count {
+    result.has(b)
+      == (a != b
+        and (links[a].has(b)
+          or any middle in 0..station_count { links[a].has(middle) and links[b].has(middle) }))
+  }
+
+  var found = Set<Station>()
+  for b in 0..station_count {
+    if a != b and (links[a].has(b) or links[a].has_any(links[b])) { found.add(b) }
+  }
+
+  found
+}

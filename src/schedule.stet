@@ -1,0 +1,67 @@
+// Which slots of the frame each station transmits in, and where stations clash.
+import ./network { max_slots, Network, Station, station_count }
+
+pub type Slot = Int where 0 <= it < max_slots
+
+pub data Schedule { slots: List<Set<Slot>> = List.filled(station_count, Set<Slot>()) }
+  where slots.size == station_count
+
+pub spec fn is_clash_free(network: Network, schedule: Schedule) -> Bool {
+  every a in 0..station_count {
+    every b in 0..station_count {
+      every slot in 0..max_slots {
+        if schedule.slots[a].has(slot) and schedule.slots[b].has(slot) {
+          not network.within_two_hops(a, b)
+        }
+      }
+    }
+  }
+}
+
+// Returns the slots that each station shares with another within two hops of it.
+pub fn Schedule.clashes(self, network: Network) -> Schedule {
+  claim every a in 0..station_count {
+    every slot in 0..max_slots {
+      result.slots[a].has(slot)
+        == (@slots[a].has(slot)
+          and any b in 0..station_count { network.within_two_hops(a, b) and @slots[b].has(slot) })
+    }
+  }
+
+  rivals = network.rivals()
+  Schedule { slots: List.filled_by(station_count, a => @shared_with(a, rivals[a])) }
+}
+
+fn Schedule.shared_with(self, station: Station, others: Set<Station>) -> Set<Slot> {
+  claim every slot in 0..max_slots {
+    result.has(slot)
+      == (@slots[station].has(slot)
+        and any other in 0..station_count { others.has(other) and @slots[other].has(slot) })
+  }
+
+  var shared = Set<Slot>()
+  for other in 0..station_count {
+    invariant every slot in 0..max_slots {
+      shared.has(slot)
+        == (@slots[station].has(slot)
+          and any earlier in 0..other { others.has(earlier) and @slots[earlier].has(slot) })
+    }
+
+    if others.has(other) { shared.add_all(@slots[station].intersection(@slots[other])) }
+  }
+
+  shared
+}
+
+pub fn Schedule.has_clash(self, network: Network) -> Bool {
+  claim result == not is_clash_free(network, self)
+
+  clashing = @clashes(network)
+  for station in 0..station_count {
+    for slot in 0..max_slots {
+      if clashing.slots[station].has(slot) { return true }
+    }
+  }
+
+  false
+}
