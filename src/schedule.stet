@@ -2,6 +2,7 @@
 import ./network { max_slots, Network, Station, station_count }
 
 pub type Slot = Int where 0 <= it < max_slots
+pub type SlotCount = Int where 1 <= it <= max_slots
 
 pub data Schedule { slots: List<Set<Slot>> = List.filled(station_count, Set<Slot>()) }
   where slots.size == station_count
@@ -64,4 +65,18 @@ pub fn Schedule.has_clash(self, network: Network) -> Bool {
   }
 
   false
+}
+
+// Returns the stations whose slots are different in `next`.
+pub fn Schedule.changed_by(self, next: Schedule) -> Set<Station> {
+  claim every station in 0..station_count {
+    result.has(station) == (@slots[station] != next.slots[station])
+  }
+
+  var changed = Set<Station>()
+  for station in 0..station_count {
+    if @slots[station] != next.slots[station] { changed.add(station) }
+  }
+
+  changed
 }

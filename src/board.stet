@@ -1,0 +1,70 @@
+// A schedule that's being planned, with the counts that make each step of the planner quick.
+import ./network { Network, Station, station_count }
+import ./schedule { Schedule, Slot, SlotCount }
+import ./traffic
+
+pub type Board {
+  pub readonly slot_count: SlotCount,
+  pub readonly rivals: List<List<Station>>,
+  pub readonly wants: List<Size>,
+  pub readonly schedule: Schedule = Schedule {},
+
+  // For each station and slot, how many of the station and its rivals have that slot.
+  users: List<List<Size>>,
+  // For each station, how many slots have no users.
+  pub readonly free_counts: List<Size>,
+}
+
+// Returns a board on which nobody has a slot.
+pub fn Board.new(network: Network, slot_count: SlotCount) -> Board {
+  needs = traffic.needs(network)
+  Board {
+    slot_count,
+    rivals: network.rivals().map(rivals => rivals.keys()),
+    // A relay that hasn't reported gets no slots, or every schedule would wait for it to answer.
+    wants: List.filled_by(station_count, at => if network.reports.has(at) { needs[at] } else { 0 }),
+    users: List.filled(station_count, List.filled(slot_count, Size(0))),
+    free_counts: List.filled(station_count, Size(slot_count)),
+  }
+}
+
+pub fn Board.give(edit self, station: Station, slot: Slot) {
+  require not @schedule.slots[station].has(slot)
+
+  @schedule.slots[station].add(slot)
+  @count_users(station, slot, 1)
+}
+
+pub fn Board.release(edit self, station: Station, slot: Slot) {
+  require @schedule.slots[station].has(slot)
+
+  @schedule.slots[station].swap_remove(slot)
+  @count_users(station, slot, -1)
+}
+
+fn Board.count_users(edit self, station: Station, slot: Slot, change: Int) {
+  for affected in @rivals[station] + [station] {
+    edit users = @users[affected][slot]
+    if users == 0 { @free_counts[affected] -= 1 }
+    users += change
+    if users == 0 { @free_counts[affected] += 1 }
+  }
+}
+
+pub fn Board.held(self, station: Station) -> Size { @schedule.slots[station].size }
+
+pub fn Board.is_short(self, station: Station) -> Bool { @held(station) < @wants[station] }
+
+// The part of what it wants that a station would have with `count` slots. The numbers are small
+// enough that two of these compare as the exact fractions would.
+pub fn Board.share(self, station: Station, count: Int) -> F64 { F64(count) / F64(@wants[station]) }
+
+pub fn Board.is_free(self, station: Station, slot: Slot) -> Bool { @users[station][slot] == 0 }
+
+pub fn Board.first_free(self, station: Station) -> Slot? {
+  if @free_counts[station] == 0 { return none }
+  Slot(@users[station].find(0) else panic("free_counts is in step with users"))
+}
+
+// How many rivals also have this slot of the station's.
+pub fn Board.clash_count(self, station: Station, slot: Slot) -> Int { @users[station][slot] - 1 }
