@@ -55,6 +55,10 @@ pub fn Board.held(self, station: Station) -> Size { @schedule.slots[station].siz
 
 pub fn Board.is_short(self, station: Station) -> Bool { @held(station) < @wants[station] }
 
+pub fn Board.short_stations(self) -> List<Station> {
+  List.filled_by(station_count, at => Station(at)).filter(station => @is_short(station))
+}
+
 // The part of what it wants that a station would have with `count` slots. The numbers are small
 // enough that two of these compare as the exact fractions would.
 pub fn Board.share(self, station: Station, count: Int) -> F64 { F64(count) / F64(@wants[station]) }

@@ -9,9 +9,16 @@ import ./schedule { is_clash_free, Schedule, Slot, SlotCount }
 pub fn plan(network: Network, slot_count: SlotCount, running: Schedule) -> Schedule {
   claim is_clash_free(network, result)
 
-  planned = adjust(Board(network, slot_count), running).schedule
-  if planned.has_clash(network) { panic("the planner left a clash") }
-  planned
+  empty = Board(network, slot_count)
+  var planned = adjust(empty, running)
+  if not planned.short_stations().is_empty() {
+    // Starting over moves many stations, so it's only worth it if that ends every shortfall.
+    afresh = adjust(empty, Schedule {})
+    if afresh.short_stations().is_empty() { planned = afresh }
+  }
+
+  if planned.schedule.has_clash(network) { panic("the planner left a clash") }
+  planned.schedule
 }
 
 fn adjust(take board: Board, running: Schedule) -> Board {
@@ -63,18 +70,33 @@ fn next_to_yield(board: Board, running: Schedule) -> Station? {
   station
 }
 
-// Hands out one slot at a time, each to the station that has the least of what it wants.
+// Hands out one slot at a time, each to the station that has the least of what it wants. This ends,
+// since each step raises one station's share, and leaves any that it lowers above where that was.
 fn fill(edit board: Board, running: Schedule) {
-  var short = List.filled_by(station_count, at => Station(at)).filter(at => board.is_short(at))
-  while short.find_min_by(at => board.share(at, board.held(at))) is some(position) {
-    station = short[position]
-    has_gained = gain_slot(edit board, running, station)
-    if not has_gained or not board.is_short(station) { _ = short.remove(position) }
+  var has_progressed = true
+  while has_progressed {
+    has_progressed = false
+    var short = board.short_stations()
+    while short.find_min_by(at => board.share(at, board.held(at))) is some(position) {
+      station = short[position]
+      has_gained = gain_slot(edit board, running, station)
+      if has_gained { has_progressed = true }
+      if not has_gained or not board.is_short(station) { _ = short.remove(position) }
+    }
   }
 }
 
 fn gain_slot(edit board: Board, running: Schedule, station: Station) -> Bool {
-  slot = free_slot(board, running, station) else return false
+  slot = free_slot(board, running, station)
+    else cheapest_used_slot(board, running, station)
+    else return false
+
+  // These rivals share the slot, so they're far apart, and one's move can't block another's.
+  for rival in board.rivals[station].filter(rival => board.schedule.slots[rival].has(slot)) {
+    if free_slot(board, running, rival) is some(other) { board.give(rival, other) }
+    board.release(rival, slot)
+  }
+
   board.give(station, slot)
   true
 }
@@ -88,4 +110,40 @@ fn free_slot(board: Board, running: Schedule, station: Station) -> Slot? {
   }
 
   earliest
+}
+
+// What it takes to clear a slot of a station's rivals.
+data Cost {
+  is_possible: Bool = true,
+  losers: Int = 0,          // Rivals that have no free slot to move to.
+  lowest_share: F64 = 1.0,  // The least that any of those is left with.
+  newly_changed: Int = 0,   // Rivals that wouldn't otherwise have to acknowledge.
+}
+
+// Finds a slot to clear for the station. Each rival in it has to be able to move, or else to lose
+// it and still have a larger share than the station has now.
+fn cheapest_used_slot(board: Board, running: Schedule, station: Station) -> Slot? {
+  own_share = board.share(station, board.held(station))
+  var costs = List.filled(board.slot_count, Cost {})
+  for slot in board.schedule.slots[station] { costs[slot].is_possible = false }
+
+  for rival in board.rivals[station] {
+    if board.held(rival) == 0 { continue }
+    share_left = board.share(rival, board.held(rival) - 1)
+    is_newly_changed = not is_changed(board, running, rival)
+    for slot in board.schedule.slots[rival] {
+      edit cost = costs[slot]
+      if is_newly_changed { cost.newly_changed += 1 }
+      if board.free_counts[rival] > 0 { continue }
+      cost.losers += 1
+      cost.lowest_share = min(cost.lowest_share, share_left)
+      if share_left <= own_share { cost.is_possible = false }
+    }
+  }
+
+  cheapest = try costs.find_min_by(cost => {
+    (not cost.is_possible, cost.losers, -cost.lowest_share, cost.newly_changed)
+  })
+
+  if costs[cheapest].is_possible { Slot(cheapest) } else { none }
 }

@@ -30,6 +30,44 @@ test "the station with room to move gives way" {
   expect plan(linked, 2, running) == schedule_of([(1, [1]), (2, [0]), (3, [1])])
 }
 
+test "a rival moves aside to make room" {
+  // 1 and 2 are both rivals of 3, but not of each other. 4 and 5 are far from them all.
+  crowded = network_of([
+    (1, report(1, 8)),
+    (2, report(1, 9)),
+    (3, report(1, 8, [9])),
+    (4, report(1, 10)),
+    (5, report(1, 10)),
+  ])
+  running = schedule_of([(1, [0]), (2, [1]), (4, [1]), (5, [0])])
+  expect plan(crowded, 2, running)
+    == schedule_of([(1, [1]), (2, [1]), (3, [0]), (4, [1]), (5, [0])])
+}
+
+test "the plan starts over if only that ends a shortfall" {
+  // The rivals form a line, 1-2-3-4-5, and neither 2 nor 4 can move alone.
+  line = network_of([
+    (1, report(1, 11)),
+    (2, report(1, 11, [12])),
+    (3, report(1, 12, [13])),
+    (4, report(1, 13, [14])),
+    (5, report(1, 14)),
+  ])
+  running = schedule_of([(1, [0]), (2, [1]), (4, [0]), (5, [1])])
+  expect counts(plan(line, 2, running), 5) == [1, 1, 1, 1, 1]
+}
+
+test "a full frame is shared in proportion to need, even with a newcomer" {
+  star = network_of([(1, report(16, 0)), (2, report(8, 0))])
+  expect counts(plan(star, 6, schedule_of([(1, [0, 1, 2, 3, 4, 5])])), 2) == [4, 2]
+}
+
+test "nobody loses its only slot to a newcomer" {
+  star = network_of([(1, report(1, 0)), (2, report(9, 0)), (3, report(9, 0))])
+  running = schedule_of([(2, [0]), (3, [1])])
+  expect plan(star, 2, running) == running
+}
+
 // ## Generated networks
 
 type Near = Int where 0 <= it <= 9
@@ -79,4 +117,27 @@ test "with room in the frame, every need is met, and a new link moves two statio
   needs = traffic.needs(network)
   for station, _ in network.reports { expect planned.slots[station].size == needs[station] }
   expect running.changed_by(planned).size <= if running.has_clash(network) { 2 } else { 0 }
+}
+
+test "a station is short only if no slot is free, and silent only if each is a rival's last" (
+  first: List<Sample>,
+  later: List<Sample>,
+  slot_count: SmallFrame,
+) {
+  var network = Network {}
+  network.apply(first)
+  running = plan(network, slot_count, Schedule {})
+  network.apply(later)
+  planned = plan(network, slot_count, running)
+
+  (needs, rivals) = (traffic.needs(network), network.rivals())
+  for station, _ in network.reports {
+    own = planned.slots[station]
+    if own.size == needs[station] { continue }
+    for slot in 0..slot_count {
+      holders = rivals[station].filter(rival => planned.slots[rival].has(slot))
+      expect own.has(slot) or not holders.is_empty()
+      expect not own.is_empty() or holders.any(holder => planned.slots[holder].size == 1)
+    }
+  }
 }
