@@ -1,0 +1,15 @@
+// The repeating frame. Frames are numbered from the start of 1970 in UTC, so a radio with a good
+// clock can tell which frame it is without asking.
+import ./schedule { SlotCount }
+
+pub type SlotMs = Int where 1 <= it <= 60_000
+pub type FrameNumber = Int
+
+pub data Frame { slot_count: SlotCount = 64, slot_ms: SlotMs = 250 }
+
+pub fn Frame.number_at(self, time: Moment) -> FrameNumber {
+  time.ms().floor_div(@slot_count * @slot_ms)
+}
+
+expect Frame {}.number_at(Moment.from_ms(15_999)) == 0
+expect Frame {}.number_at(Moment.from_ms(16_000)) == 1

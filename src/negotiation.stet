@@ -1,0 +1,124 @@
+// How one schedule gives way to the next. A schedule is offered, then agreed once every station
+// that it changes has acknowledged it, and it starts running at its frame. Only one is on its way
+// at a time. An offer can be replaced, but an agreement is final.
+import server/store
+import ./frame { Frame, FrameNumber }
+import ./network { Network, Report, Station, station_count }
+import ./planner
+import ./schedule { is_clash_free, Schedule }
+
+const offer_notice = 4      // An offer is for this many frames ahead.
+const agreement_notice = 2  // This leaves at least one whole frame to hear that it's agreed.
+
+pub data Proposal {
+  version: Int,
+  schedule: Schedule,
+  from: FrameNumber,
+  acknowledged: Set<Station> = Set(),
+  is_agreed: Bool = false,
+}
+
+pub type Negotiation {
+  pub readonly frame: Frame = Frame {},
+  pub readonly network: Network = Network {},
+  pub readonly running: Schedule = Schedule {},
+  pub readonly running_version: Int = 0,
+  pub readonly next: Proposal? = none,
+  last_version: Int = 0,
+}
+  // An open offer has no clash, by everything that has been reported so far.
+  claim if @next is some(next) and not next.is_agreed { not next.schedule.has_clash(@network) }
+
+  // Nothing is agreed without every station that it changes.
+  claim if @next is some(next) and next.is_agreed {
+    every station in 0..station_count {
+      @running.slots[station] == next.schedule.slots[station] or next.acknowledged.has(station)
+    }
+  }
+
+pub Negotiation is store.Row
+
+pub fn Negotiation.new(frame: Frame) -> Negotiation { Negotiation { frame } }
+
+// The version that was acknowledged isn't the running one, or the one that's on its way.
+pub data Stale {}
+
+pub fn Negotiation.report(edit self, station: Station, report: Report, now: FrameNumber) {
+  if @network.reports.get(station) == report { return }
+  var network = copy @network
+  network.reports[station] = report
+  @revise(network, now)
+}
+
+// It's harmless to repeat this, as a station will if the reply is lost.
+pub fn Negotiation.acknowledge(edit self, station: Station, version: Int, now: FrameNumber) {
+  if version == @running_version { return }
+  var next = @next else fail Stale {}
+  if version != next.version { fail Stale {} }
+  if next.is_agreed { return }
+
+  next.acknowledged.add(station)
+  @next = next.agreed_if_complete(@running, now)
+}
+
+// Whether `advance` has anything to do. An offer can only be too far ahead if the clock has been
+// set back.
+pub fn Negotiation.is_due(self, now: FrameNumber) -> Bool {
+  next = @next else return false
+  if next.is_agreed { next.from <= now } else { next.from > now + offer_notice }
+}
+
+// Starts the agreed schedule once its frame has come, and makes the next offer if one is needed.
+pub fn Negotiation.advance(edit self, now: FrameNumber) {
+  if not @is_due(now) { return }
+  if @next.take() is some(next) and next.is_agreed {
+    @running = next.schedule
+    @running_version = next.version
+  }
+
+  @revise(@network, now)
+}
+
+// Takes on the network, and makes, keeps, replaces or withdraws the offer to suit it.
+fn Negotiation.revise(edit self, take network: Network, now: FrameNumber) {
+  if @next is some(next) and next.is_agreed {
+    @network = network
+    return
+  }
+
+  planned = planner.plan(network, @frame.slot_count, @running)
+  changed = @running.changed_by(planned)
+  if changed.is_empty() {
+    @next = none
+  } else if @next is some(offer) and @is_still_good(offer, network, changed) {
+    @next = offer.agreed_if_complete(@running, now)
+  } else {
+    @last_version += 1
+    @next = Proposal { version: @last_version, schedule: planned, from: now + offer_notice }
+  }
+
+  @network = network
+}
+
+// An offer keeps its acknowledgments if the planner can't improve it, and it isn't waiting for a
+// station that a new offer would leave alone.
+fn Negotiation.is_still_good(
+  self,
+  offer: Proposal,
+  network: Network,
+  changed_by_new_offer: Set<Station>,
+) -> Bool {
+  changed_by_new_offer.has_all(offer.waiting_for(@running))
+    and not offer.schedule.has_clash(network)
+    and planner.plan(network, @frame.slot_count, offer.schedule) == offer.schedule
+}
+
+pub fn Proposal.waiting_for(self, running: Schedule) -> Set<Station> {
+  running.changed_by(@schedule).difference(@acknowledged)
+}
+
+// A late acknowledgment puts the switch off, so that the others have time to hear of it.
+fn Proposal.agreed_if_complete(take self, running: Schedule, now: FrameNumber) -> Proposal {
+  if not @waiting_for(running).is_empty() { return self }
+  Proposal { ..self, is_agreed: true, from: max(@from, now + agreement_notice) }
+}

@@ -1,0 +1,108 @@
+import ./examples { report, schedule_of }
+
+fn Negotiation.offer(self) -> Proposal { @next else panic("nothing is on its way") }
+
+// Has everyone acknowledge, and starts the schedule.
+fn Negotiation.settle(edit self) {
+  offer = @offer()
+  for station in offer.waiting_for(@running) { @acknowledge(station, offer.version, 0) }
+  @advance(offer.from)
+}
+
+// Stations 1 and 2 are far apart, and both run on slot 0 in version 2.
+fn two_apart() -> Negotiation {
+  var talks = Negotiation(Frame { slot_count: 4 })
+  talks.report(1, report(1, 8), 0)
+  talks.report(2, report(1, 9), 0)
+  talks.settle()
+  expect talks.running == schedule_of([(1, [0]), (2, [0])]) and talks.running_version == 2
+  talks
+}
+
+test "a new link is repaired at the frame that was offered" {
+  var talks = two_apart()
+  talks.report(1, report(1, 8, [9]), 10)
+  expect talks.offer()
+    == Proposal { version: 3, schedule: schedule_of([(1, [0]), (2, [1])]), from: 14 }
+
+  talks.acknowledge(2, 3, 12)
+  talks.advance(13)
+  expect talks.running_version == 2
+  talks.advance(14)
+  expect talks.running == schedule_of([(1, [0]), (2, [1])]) and talks.next is none
+}
+
+test "an offer waits for the station that it changes, and a late answer puts the switch off" {
+  var talks = two_apart()
+  talks.report(1, report(1, 8, [9]), 10)
+  talks.acknowledge(1, 3, 10)
+  talks.advance(500)
+  expect talks.running_version == 2 and not talks.offer().is_agreed
+
+  talks.acknowledge(2, 3, 500)
+  expect talks.offer().is_agreed and talks.offer().from == 502
+}
+
+test "an acknowledgment can be repeated, and doesn't carry over to another offer" {
+  var talks = two_apart()
+  talks.acknowledge(1, 2, 10)
+  expect talks.acknowledge(1, 3, 10) fails Stale {}
+
+  talks.report(1, report(2, 8), 10)
+  talks.report(2, report(2, 9), 10)
+  talks.acknowledge(1, 4, 10)
+  talks.report(2, report(3, 9), 11)
+  expect talks.acknowledge(2, 4, 11) fails Stale {}
+  expect talks.offer().waiting_for(talks.running) == Set.of([1, 2])
+
+  for station in [1, 1, 2] { talks.acknowledge(station, 5, 11) }
+  talks.acknowledge(2, 5, 14)
+  expect talks.offer().is_agreed and talks.offer().from == 15
+}
+
+test "an offer outlasts a harmless link, but not one that makes it clash" {
+  var talks = two_apart()
+  talks.report(1, report(2, 8), 10)
+  talks.report(2, report(2, 9), 10)
+  talks.acknowledge(1, 4, 10)
+  talks.report(1, report(2, 8, [7]), 11)
+  expect talks.offer().version == 4 and talks.offer().acknowledged == Set.of([1])
+
+  talks.report(2, report(2, 9, [7]), 11)
+  expect talks.offer()
+    == Proposal { version: 5, schedule: schedule_of([(1, [0, 2]), (2, [1, 3])]), from: 15 }
+}
+
+test "an offer is withdrawn, or stops waiting for a station, when the link behind it goes" {
+  var talks = two_apart()
+  talks.report(1, report(1, 8, [9]), 10)
+  talks.report(1, report(1, 8), 10)
+  expect talks.next is none
+
+  talks.report(3, report(1, 7), 10)
+  talks.report(1, report(1, 8, [9]), 10)
+  expect talks.offer().waiting_for(talks.running) == Set.of([2, 3])
+  talks.report(1, report(1, 8), 10)
+  expect talks.offer().waiting_for(talks.running) == Set.of([3])
+}
+
+test "an agreement stands when a link is reported, and the repair follows it" {
+  var talks = two_apart()
+  talks.report(1, report(2, 8), 10)
+  talks.acknowledge(1, 3, 10)
+  agreed = talks.offer()
+  talks.report(2, report(1, 9, [8]), 11)
+  expect talks.offer() == agreed
+
+  talks.advance(14)
+  expect talks.running == agreed.schedule
+  expect talks.offer()
+    == Proposal { version: 4, schedule: schedule_of([(1, [0, 1]), (2, [2])]), from: 18 }
+}
+
+test "an offer that was made by a fast clock is made again once the clock is put right" {
+  var talks = two_apart()
+  talks.report(1, report(2, 8), 1_000_000)
+  talks.advance(10)
+  expect talks.offer().version == 4 and talks.offer().from == 14
+}
