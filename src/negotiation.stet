@@ -26,9 +26,6 @@ pub type Negotiation {
   pub readonly next: Proposal? = none,
   last_version: Int = 0,
 }
-  // An open offer has no clash, by everything that has been reported so far.
-  claim if @next is some(next) and not next.is_agreed { not next.schedule.has_clash(@network) }
-
   // Nothing is agreed without every station that it changes.
   claim if @next is some(next) and next.is_agreed {
     every station in 0..station_count {
@@ -36,7 +33,55 @@ pub type Negotiation {
     }
   }
 
+  claim if @next is some(next) { next.version == @last_version }
+
+  // Only `advance` changes the slots in use, and only `acknowledge` speaks for a station.
+  claim every method except [advance] {
+    @running == old @running and keeps_agreement(old self, self)
+  }
+  claim every method except [acknowledge] { adds_no_acknowledgment(old self, self) }
+  claim every method { keeps_its_word(old self, self) }
+  claim every method { issues_no_clash(old self, self) }
+
 pub Negotiation is store.Row
+
+spec fn keeps_agreement(before: Negotiation, after: Negotiation) -> Bool {
+  if before.next is some(was) and was.is_agreed { after.next == before.next }
+}
+
+spec fn adds_no_acknowledgment(before: Negotiation, after: Negotiation) -> Bool {
+  every station in 0..station_count {
+    if after.has_acknowledgment(station) {
+      before.has_acknowledgment(station) and after.last_version == before.last_version
+    }
+  }
+}
+
+spec fn Negotiation.has_acknowledgment(self, station: Station) -> Bool {
+  @next is some(next) and next.acknowledged.has(station)
+}
+
+// A version always means the same slots, and its frame is never brought forward.
+spec fn keeps_its_word(before: Negotiation, after: Negotiation) -> Bool {
+  after.last_version >= before.last_version
+    and if after.next is some(next) {
+      if before.next is some(was) and was.version == next.version {
+        next.schedule == was.schedule and next.from >= was.from
+      } else {
+        next.version > before.last_version and not next.is_agreed
+      }
+    }
+}
+
+// An offer has no clash when it's made, and gains none up to and including the step that agrees it.
+spec fn issues_no_clash(before: Negotiation, after: Negotiation) -> Bool {
+  if after.next is some(next) {
+    is_clash_free(after.network, next.schedule)
+      or (before.next is some(was)
+        and was.version == next.version
+        and (was.is_agreed or not is_clash_free(before.network, was.schedule)))
+  }
+}
 
 pub fn Negotiation.new(frame: Frame) -> Negotiation { Negotiation { frame } }
 
@@ -44,6 +89,8 @@ pub fn Negotiation.new(frame: Frame) -> Negotiation { Negotiation { frame } }
 pub data Stale {}
 
 pub fn Negotiation.report(edit self, station: Station, report: Report, now: FrameNumber) {
+  claim @network.reports.get(station) == report
+
   if @network.reports.get(station) == report { return }
   var network = copy @network
   network.reports[station] = report
@@ -52,6 +99,24 @@ pub fn Negotiation.report(edit self, station: Station, report: Report, now: Fram
 
 // It's harmless to repeat this, as a station will if the reply is lost.
 pub fn Negotiation.acknowledge(edit self, station: Station, version: Int, now: FrameNumber) {
+  spec is_next = old @next is some(was) and was.version == version
+
+  claim succeeds == (is_next or version == old @running_version)
+  claim every other in 0..station_count {
+    if @has_acknowledgment(other) {
+      (old self).has_acknowledgment(other) or (other == station and is_next)
+    }
+  }
+
+  // The last acknowledgment that an offer needs makes it agreed.
+  claim if is_next and version != old @running_version {
+    @next is some(next)
+      and (next.is_agreed
+        or (next.acknowledged.has(station) and any other in 0..station_count {
+          @running.slots[other] != next.schedule.slots[other] and not next.acknowledged.has(other)
+        }))
+  }
+
   if version == @running_version { return }
   var next = @next else fail Stale {}
   if version != next.version { fail Stale {} }
@@ -70,6 +135,12 @@ pub fn Negotiation.is_due(self, now: FrameNumber) -> Bool {
 
 // Starts the agreed schedule once its frame has come, and makes the next offer if one is needed.
 pub fn Negotiation.advance(edit self, now: FrameNumber) {
+  claim if old @next is some(was) and was.is_agreed and was.from <= now {
+    @running == was.schedule and @running_version == was.version
+  } else {
+    @running == old @running and keeps_agreement(old self, self)
+  }
+
   if not @is_due(now) { return }
   if @next.take() is some(next) and next.is_agreed {
     @running = next.schedule
@@ -119,6 +190,10 @@ pub fn Proposal.waiting_for(self, running: Schedule) -> Set<Station> {
 
 // A late acknowledgment puts the switch off, so that the others have time to hear of it.
 fn Proposal.agreed_if_complete(take self, running: Schedule, now: FrameNumber) -> Proposal {
-  if not @waiting_for(running).is_empty() { return self }
+  waiting = @waiting_for(running)
+  for station in 0..station_count {
+    if waiting.has(station) { return self }
+  }
+
   Proposal { ..self, is_agreed: true, from: max(@from, now + agreement_notice) }
 }
