@@ -1,0 +1,69 @@
+// What each station is told about itself. README.md explains the fields.
+import ./negotiation { Negotiation, Proposal }
+import ./network { Network, Station, station_count }
+import ./schedule { Schedule }
+import ./traffic
+
+// How a schedule suits the network as it's now reported. Each list has an item for each station.
+data Assessment { schedule: Schedule, shortfalls: List<Int>, clashes: Schedule }
+
+fn assess(network: Network, schedule: Schedule) -> Assessment {
+  claim result.schedule == schedule
+  claim every station in 0..station_count {
+    result.shortfalls[station]
+      == max(traffic.load(network, station, station_count) - schedule.slots[station].size, 0)
+  }
+
+  needs = traffic.needs(network)
+  Assessment {
+    schedule,
+    shortfalls: List.filled_by(station_count, at => max(needs[at] - schedule.slots[at].size, 0)),
+    clashes: schedule.clashes(network),
+  }
+}
+
+// Returns each station's line.
+pub fn lines(talks: Negotiation) -> List<Text> {
+  needs = traffic.needs(talks.network)
+  running = assess(talks.network, talks.running)
+  var all = List.filled_by(station_count, station => {
+    route = route_word(talks.network, station)
+    "station={station} need={needs[station]} route={route} {running.fields(station, "")}"
+  })
+
+  if talks.next is some(next) {
+    coming = assess(talks.network, next.schedule)
+    for station in talks.running.changed_by(next.schedule) {
+      all[station].add(" {switch_fields(next, station)} {coming.fields(station, "next_")}")
+    }
+  }
+
+  all
+}
+
+fn route_word(network: Network, station: Station) -> Str {
+  if not network.reports.has(station) { return "unreported" }
+  if traffic.reaches_post(network, station) { "ok" } else { "broken" }
+}
+
+fn Assessment.fields(self, station: Station, prefix: Str) -> Text {
+  slots = numbers(@schedule.slots[station].map(slot => Int(slot)))
+  clashes = numbers(@clashes.slots[station].map(slot => Int(slot)))
+  "{prefix}slots={slots} {prefix}short={@shortfalls[station]} {prefix}clash={clashes}"
+}
+
+fn switch_fields(next: Proposal, station: Station) -> Text {
+  phase = if next.is_agreed {
+    "agreed"
+  } else if next.acknowledged.has(station) {
+    "acked"
+  } else {
+    "offered"
+  }
+
+  "next={next.version} phase={phase} from={next.from}"
+}
+
+fn numbers(items: [Int]) -> Text {
+  if items.is_empty() { "-" } else { items.sorted().map(item => "{item}").join(",") }
+}
