@@ -11,5 +11,12 @@ pub fn Frame.number_at(self, time: Moment) -> FrameNumber {
   time.ms().floor_div(@slot_count * @slot_ms)
 }
 
+// How long it is until the next frame begins.
+pub fn Frame.time_left(self, time: Moment) -> Duration {
+  length = @slot_count * @slot_ms
+  Duration.from_ms(length - time.ms().floor_mod(length))
+}
+
+expect Frame {}.time_left(Moment.from_ms(16_000)) == 16s
 expect Frame {}.number_at(Moment.from_ms(15_999)) == 0
 expect Frame {}.number_at(Moment.from_ms(16_000)) == 1

@@ -1,4 +1,4 @@
-// negotiator --listen HOST:PORT [--data DIR]
+// negotiator --listen HOST:PORT [--data DIR] [--slots N] [--slot-ms N]
 //
 // Agrees on transmit slots with the radios that share a channel. TOKENS holds a `station:token`
 // pair for each caller. README.md describes the protocol.
@@ -9,13 +9,19 @@ import tasks
 import server/config
 import server/listener
 import server/saved_state
+import ./frame { Frame, SlotMs }
+import ./negotiation { Negotiation }
 import ./protocol
+import ./schedule { SlotCount }
 import ./state { database }
 import ./talk
+import ./timer
 
 data Options is cli.Cli {
-  listen: net.Address,  // where stations connect
-  data: cli.File?,      // the folder for the saved state (data by default)
+  listen: net.Address,    // where stations connect
+  data: cli.File?,        // the folder for the saved state (data by default)
+  slots: SlotCount = 64,  // how many slots a frame has
+  slot_ms: SlotMs = 250,  // how long a slot lasts, in milliseconds
 }
 
 fn read_tokens() -> config.Tokens {
@@ -29,6 +35,23 @@ fn read_tokens() -> config.Tokens {
   tokens
 }
 
+// The radios' slots and frame numbers would mean something else in another frame, so the first
+// report fixes it.
+fn set_frame(frame: Frame) {
+  state.change((talks, _) => {
+    saved = talks.frame
+    if saved == frame { return }
+    if talks != Negotiation(saved) {
+      fail config.exit_error(
+        2,
+        "this data is for --slots {saved.slot_count} --slot-ms {saved.slot_ms}",
+      )
+    }
+
+    talks = Negotiation(frame)
+  })
+}
+
 fn serve(address: net.Address, tokens: config.Tokens) {
   has_listened = listener.serve(
     address.host,
@@ -37,6 +60,7 @@ fn serve(address: net.Address, tokens: config.Tokens) {
     port => Console.line("listening on {address.line_with_port(port)}"),
     connection => talk.handle_connection(edit connection, tokens),
     talk.send_goodbye,
+    background: timer.run,
   )
   if not has_listened { tasks.quit(1) }
 }
@@ -49,6 +73,7 @@ fn main() {
   tokens = read_tokens()
   folder: Path = options.data?.path() else "data"
   with saved_state.Store = database.open_in(folder, saved_state.Options {}) {
+    set_frame(Frame { slot_count: options.slots, slot_ms: options.slot_ms })
     database.upkeep().run(() => serve(options.listen, tokens))
   }
 }

@@ -1,13 +1,28 @@
 // These tests run the real main on a simulated network, disk and clock.
-import server/scenarios { checkpoint, send_sigterm, set_disk_fault, start, write_bytes }
+import server/scenarios {
+  checkpoint, power_loss, send_sigterm, set_disk_fault, start, wait, write_bytes,
+}
 
 with scenarios
 
 fn token(station: Int) -> Text { "secret-of-station-{station}" }
 
+// A frame has 4 slots, and lasts 4 seconds.
 fn with_server(scenario: fn()) {
   tokens = List.filled_by(6, station => "{station}:{token(station)}").join(",")
-  scenarios.run(main, settings: ["--listen", "127.0.0.1:8090", "TOKENS={tokens}"], scenario)
+  scenarios.run(
+    main,
+    settings: [
+      "--listen",
+      "127.0.0.1:8090",
+      "--slots",
+      "4",
+      "--slot-ms",
+      "1000",
+      "TOKENS={tokens}",
+    ],
+    scenario,
+  )
 }
 
 // Sends text on the named connection, which stays open, and returns what arrives.
@@ -19,8 +34,96 @@ fn send(station: Int, request: Str) -> Text { exchange("station-{station}", "{re
 
 fn sign_in(stations: [Int]) {
   for station in stations {
-    expect send(station, "HELLO {token(station)}").starts_with("OK station={station}")
+    expect send(station, "HELLO {token(station)}").starts_with("OK frame=")
   }
+}
+
+fn reconnect(stations: [Int]) {
+  for station in stations { scenarios.close("station-{station}") }
+  sign_in(stations)
+}
+
+fn status(station: Int) -> Text { send(station, "STATUS") }
+
+// Returns the value of `name=value` in a line, or "" if there's none.
+fn field(line: Str, name: Str) -> Text {
+  line.words().filter_map(word => word.strip_prefix("{name}=")).first() else ""
+}
+
+fn number(line: Str, name: Str) -> Int {
+  field(line, name).to_int() else panic("no {name} in {line}")
+}
+
+// Stations 1 and 2 are far apart, and each has been offered slot 0 in version 2.
+fn offer_to_two() {
+  sign_in([1, 2])
+  expect field(send(1, "REPORT send=1 to=8 hears=8"), "next") == "1"
+  expect field(send(2, "REPORT send=1 to=9 hears=9"), "next") == "2"
+}
+
+fn start_two() {
+  offer_to_two()
+  for station in [1, 2] { _ = send(station, "ACK 2") }
+  wait(20s)
+}
+
+test "a schedule starts at its frame, once both stations have acknowledged it" {
+  with_server(() => {
+    offer_to_two()
+    expect send(1, "ACK 1") == "ERR stale"
+    expect field(send(1, "ACK 2"), "phase") == "acked"
+    wait(1m)
+    expect field(status(1), "slots") == "-"
+
+    agreed = send(2, "ACK 2")
+    expect field(agreed, "phase") == "agreed"
+    wait(Moment.from_ms(number(agreed, "from") * 4_000) - Clock.now() - 500ms)
+    expect field(status(1), "slots") == "-"
+    wait(500ms)
+    expect status(1) == "OK station=1 need=1 route=broken slots=0 short=0 clash=-"
+  })
+}
+
+test "a new link's clash is repaired by moving one station" {
+  with_server(() => {
+    start_two()
+    expect send(1, "REPORT send=1 to=8 hears=8,9")
+      == "OK station=1 need=1 route=broken slots=0 short=0 clash=0"
+    expect field(send(2, "ACK 3"), "next_slots") == "1"
+    wait(20s)
+    expect status(1) == "OK station=1 need=1 route=broken slots=0 short=0 clash=-"
+    expect status(2) == "OK station=2 need=1 route=broken slots=1 short=0 clash=-"
+  })
+}
+
+test "an acknowledgment and an agreement each survive a power failure" {
+  with_server(() => {
+    offer_to_two()
+    _ = send(1, "ACK 2")
+    power_loss()
+    start([])
+    reconnect([2])
+    expect field(send(2, "ACK 2"), "phase") == "agreed"
+
+    power_loss()
+    wait(1m)
+    start([])
+    reconnect([1])
+    expect field(status(1), "slots") == "0"
+  })
+}
+
+test "the frame can be changed until a station has reported" {
+  with_server(() => {
+    start(["--listen", "127.0.0.1:8090", "--slots", "6"])
+    expect send(1, "HELLO {token(1)}").contains(" frame_slots=6 slot_ms=250")
+    _ = send(1, "REPORT send=1 to=0 hears=0")
+    send_sigterm()
+    since = checkpoint()
+    start(["--listen", "127.0.0.1:8090", "--slots", "5"])
+    expect since.was_logged("this data is for --slots 6 --slot-ms 250")
+    expect since.exit_codes() == [2]
+  })
 }
 
 test "a station reports, and a bad report leaves its connection open" {
@@ -28,7 +131,7 @@ test "a station reports, and a bad report leaves its connection open" {
     sign_in([0, 1])
     expect send(1, "REPORT send=1 to=1 hears=0") == "ERR bad"
     expect send(1, "REPORT send=1 to=0 hears=1") == "ERR bad"
-    expect send(1, "REPORT send=1 to=0 hears=0") == "OK"
+    expect send(1, "REPORT send=1 to=0 hears=0").starts_with("OK station=1 need=1 route=ok ")
     expect send(0, "REPORT send=1 to=1 hears=1") == "ERR forbidden"
   })
 }
@@ -38,12 +141,14 @@ test "nothing is run for a caller without a token, or after a line that isn't a 
     (first, answer) = each(
       ("REPORT send=1 to=0 hears=0", "ERR hello\n"),
       ("HELLO wrong", "ERR token\n"),
-      ("HELLO {token(1)}\nGOODBYE", "OK station=1\nERR unknown\n"),
+      ("HELLO {token(1)}\nGOODBYE", "ERR unknown\n"),
       ("x".repeat(3_000), "ERR long\n"),
     )
     reply = write_bytes("stranger", "{first}\nREPORT send=1 to=0 hears=0\n", 1s)
-    expect reply.bytes() == answer
+    expect reply.bytes().utf8_lossy().lines().last() == answer.trim_end()
     expect reply.is_closed()
+    sign_in([1])
+    expect field(status(1), "route") == "unreported"
   })
 }
 
@@ -52,6 +157,8 @@ test "a report that can't be saved isn't confirmed" {
     sign_in([1])
     set_disk_fault(:full)
     expect send(1, "REPORT send=1 to=0 hears=0") == "ERR down"
+    sign_in([1])
+    expect field(status(1), "route") == "unreported"
   })
 }
 

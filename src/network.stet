@@ -1,5 +1,4 @@
 // What the stations have reported about the radio network.
-import server/store
 
 pub const station_count = 256  // A radio's address is one byte.
 pub const max_slots = 1_024
@@ -13,8 +12,6 @@ pub const post: Station = 0
 pub data Report { demand: Demand, next_hop: Station, hears: Set<Station> }
 
 pub data Network { reports: Map<Station, Report> = Map() }
-
-pub Network is store.Row
 
 pub fn Network.demand(self, station: Station) -> Demand { @reports.get(station)?.demand else 0 }
 

@@ -1,13 +1,14 @@
 // Parses a line into a request. README.md describes the protocol.
 import ./network { Demand, Report, Station }
 
-pub type Request = report(Report)
+pub type Request = report(Report) | acknowledge(version: Int) | status
 
 // Why a request was refused. The caller gets "ERR" and the case's name.
 pub type Refusal =
   | unknown    // There's no such command.
   | bad        // The arguments are malformed or out of range.
   | forbidden  // The command isn't for this caller.
+  | stale      // That version isn't running or on its way.
 
 // Returns the token in a connection's first line.
 pub fn parse_hello(line: [u8]) -> Str? { (try line.utf8()).strip_prefix("HELLO ") }
@@ -20,7 +21,9 @@ pub fn parse(line: [u8]) -> Request {
       next_hop: parse_station(field("to", to)),
       hears: parse_stations(field("hears", hears)),
     })
-    ["REPORT", ..] => fail Refusal.bad
+    ["ACK", version] => :acknowledge(parse_number(version))
+    ["STATUS"] => :status
+    ["REPORT" | "ACK" | "STATUS", ..] => fail Refusal.bad
     else => fail Refusal.unknown
   }
 }

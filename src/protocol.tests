@@ -17,6 +17,9 @@ test "a malformed request is refused" {
     "REPORT send=1 to=0 hears=",
     "REPORT send=1 to=0 hears=1,,2",
     "REPORT send=1 to=0 hears=256",
+    "ACK",
+    "ACK -1",
+    "STATUS 1",
   )
   expect parse(line) fails :bad
 }

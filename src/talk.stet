@@ -6,7 +6,7 @@ import server/config
 import server/listener
 import ./network { post, Station }
 import ./protocol { Refusal, Request }
-import ./state
+import ./state { database }
 
 const max_line_size = 2_048  // A report that names every station takes under half of this.
 
@@ -19,7 +19,7 @@ pub const options: listener.Options = listener.Options {
 
 pub fn handle_connection(edit connection: listener.Connection, tokens: config.Tokens) {
   caller = sign_in(edit connection, tokens) else return
-  connection.send("OK station={caller}\n")
+  connection.send(greeting())
   connection.idle_timeout = forever  // A station may only listen. TCP keepalive drops a dead one.
   loop {
     connection.mark_idle()
@@ -58,15 +58,26 @@ fn sign_in(edit connection: listener.Connection, tokens: config.Tokens) -> Stati
   none
 }
 
+fn greeting() -> Text {
+  frame = database.state().negotiation.frame
+  now = frame.number_at(Clock.now())
+  "OK frame={now} frame_slots={frame.slot_count} slot_ms={frame.slot_ms}\n"
+}
+
 fn respond(caller: Station, request: Request) -> Text {
   match request {
     :report(report) => {
       if caller == post { fail Refusal.forbidden }
       if report.next_hop == caller or report.hears.has(caller) { fail Refusal.bad }
-      state.change(network => network.reports.put(caller, report))
-      "OK"
+      state.change((talks, now) => talks.report(caller, report, now))
     }
+    :acknowledge(version) => state.change((talks, now) => {
+      talks.acknowledge(caller, version, now) catch _ { fail Refusal.stale }
+    })
+    :status => {}
   }
+
+  "OK {database.state().status(caller)}"
 }
 
 pub fn send_goodbye(socket: net.Conn, reason: listener.EndReason) {
