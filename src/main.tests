@@ -25,12 +25,17 @@ fn with_server(scenario: fn()) {
   )
 }
 
-// Sends text on the named connection, which stays open, and returns what arrives.
-fn exchange(connection: Str, text: Str) -> Text {
-  write_bytes(connection, text, 1s).bytes().utf8_lossy().trim_end()
+// Sends text on the station's connection, which stays open, and returns the lines that arrive.
+fn exchange(station: Int, text: Str) -> List<Text> {
+  write_bytes("station-{station}", text, 1s).bytes().utf8_lossy().lines().map(line => "{line}")
 }
 
-fn send(station: Int, request: Str) -> Text { exchange("station-{station}", "{request}\n") }
+// Returns the reply, without any news that came too. It's empty if there wasn't one.
+fn send(station: Int, request: Str) -> Text {
+  exchange(station, "{request}\n").filter(line => not line.starts_with("NEWS ")).join("\n")
+}
+
+fn news(station: Int) -> List<Text> { exchange(station, "") }
 
 fn sign_in(stations: [Int]) {
   for station in stations {
@@ -93,6 +98,23 @@ test "a new link's clash is repaired by moving one station" {
     wait(20s)
     expect status(1) == "OK station=1 need=1 route=broken slots=0 short=0 clash=-"
     expect status(2) == "OK station=2 need=1 route=broken slots=1 short=0 clash=-"
+  })
+}
+
+test "a station is sent each change to its status, and nothing else" {
+  with_server(() => {
+    start_two()
+    expect exchange(3, "HELLO {token(3)}\n")[1..]
+      == ["NEWS station=3 need=0 route=unreported slots=- short=0 clash=-"]
+    for station in [1, 2] { _ = news(station) }
+
+    _ = send(1, "REPORT send=1 to=8 hears=8,9")
+    expect news(2).map(line => (field(line, "clash"), field(line, "phase"))) == [("0", "offered")]
+    expect exchange(2, "ACK 3\n").size == 1
+    wait(10m)
+    expect news(1) == ["NEWS station=1 need=1 route=broken slots=0 short=0 clash=-"]
+    expect news(2) == ["NEWS station=2 need=1 route=broken slots=1 short=0 clash=-"]
+    expect news(3) == []
   })
 }
 

@@ -21,22 +21,46 @@ pub fn handle_connection(edit connection: listener.Connection, tokens: config.To
   caller = sign_in(edit connection, tokens) else return
   connection.send(greeting())
   connection.idle_timeout = forever  // A station may only listen. TCP keepalive drops a dead one.
+  var told = ""                      // The caller's status, as it was last sent.
   loop {
-    connection.mark_idle()
-    line = connection.read_line(max_line_size)
-    reply = respond(caller, protocol.parse(line)) catch e {
+    line = read_request(edit connection, caller, edit told)
+    carry_out(caller, protocol.parse(line)) catch e {
       match e {
         // The caller may be speaking another protocol, so its later lines mustn't run as commands.
         Refusal(:unknown) => return connection.send("ERR unknown\n")
-        Refusal(reason) => "ERR {reason.name}"
+        Refusal(reason) => connection.send("ERR {reason.name}\n")
         error.Error(failure) => {
           Log.line("can't save a change: {failure}")
           return connection.send("ERR down\n")
         }
       }
+
+      continue
     }
 
-    connection.send("{reply}\n")
+    told = database.state().status(caller)
+    connection.send("OK {told}\n")
+  }
+}
+
+// Waits for a line, and meanwhile sends the caller's status whenever it changes. Each status is
+// complete, so a caller that falls behind just skips to the latest.
+fn read_request(
+  edit connection: listener.Connection,
+  caller: Station,
+  edit told: Text,
+) -> List<u8> {
+  loop {
+    status = database.state().status(caller)
+    if status != told { connection.send("NEWS {status}\n") }
+    told = status
+
+    news = database.watch(state => state.status(caller) != status) catch _ {
+      fail listener.EndReason.aborted
+    }
+
+    connection.mark_idle()
+    return connection.read_line_or(max_line_size, news.key, () => news.is_due()) else continue
   }
 }
 
@@ -64,7 +88,7 @@ fn greeting() -> Text {
   "OK frame={now} frame_slots={frame.slot_count} slot_ms={frame.slot_ms}\n"
 }
 
-fn respond(caller: Station, request: Request) -> Text {
+fn carry_out(caller: Station, request: Request) {
   match request {
     :report(report) => {
       if caller == post { fail Refusal.forbidden }
@@ -76,8 +100,6 @@ fn respond(caller: Station, request: Request) -> Text {
     })
     :status => {}
   }
-
-  "OK {database.state().status(caller)}"
 }
 
 pub fn send_goodbye(socket: net.Conn, reason: listener.EndReason) {
