@@ -118,6 +118,32 @@ test "a station is sent each change to its status, and nothing else" {
   })
 }
 
+test "the post sees the whole network, and what it hears can make a clash" {
+  with_server(() => {
+    start_two()
+    sign_in([0])
+    expect send(0, "LIST").lines() == [
+      "ROW station=1 need=1 route=broken slots=0 short=0 clash=-",
+      "ROW station=2 need=1 route=broken slots=0 short=0 clash=-",
+      "ROW station=8 need=1 route=unreported slots=- short=1 clash=-",
+      "ROW station=9 need=1 route=unreported slots=- short=1 clash=-",
+      "OK running=2 short_stations=8,9 clashing_stations=-",
+    ]
+
+    summary = send(0, "HEARS 1,2")
+    expect field(summary, "clashing_stations") == "1,2" and field(summary, "waiting_for") == "2"
+    expect field(send(0, "ACK 3"), "waiting_for") == "2"
+    expect send(0, "HEARS 0") == "ERR bad"
+  })
+}
+
+test "only the post can use the post's commands" {
+  with_server(() => {
+    sign_in([1])
+    for request in ["LIST", "HEARS 2"] { expect send(1, request) == "ERR forbidden" }
+  })
+}
+
 test "an acknowledgment and an agreement each survive a power failure" {
   with_server(() => {
     offer_to_two()

@@ -17,6 +17,12 @@ pub fn Network.demand(self, station: Station) -> Demand { @reports.get(station)?
 
 pub fn Network.next_hop(self, station: Station) -> Station? { @reports.get(station)?.next_hop }
 
+// Returns the stations that have reported or been named as a relay, in order, without the post.
+pub fn Network.known_stations(self) -> List<Station> {
+  named = @reports.keys() + @reports.map((_, report) => report.next_hop)
+  Set.of(named).keys().filter(station => station != post).sorted()
+}
+
 // One side's word is enough for a link, since a signal that only carries one way still interferes.
 pub spec fn Network.has_link(self, a: Station, b: Station) -> Bool {
   (@reports.get(a) is some(of_a) and (of_a.hears.has(b) or of_a.next_hop == b))

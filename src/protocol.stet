@@ -1,7 +1,12 @@
 // Parses a line into a request. README.md describes the protocol.
-import ./network { Demand, Report, Station }
+import ./network { Demand, post, Report, Station }
 
-pub type Request = report(Report) | acknowledge(version: Int) | status
+pub type Request =
+  | report(Report)
+  | acknowledge(version: Int)
+  | status
+  | post_hears(Set<Station>)
+  | list
 
 // Why a request was refused. The caller gets "ERR" and the case's name.
 pub type Refusal =
@@ -9,6 +14,22 @@ pub type Refusal =
   | bad        // The arguments are malformed or out of range.
   | forbidden  // The command isn't for this caller.
   | stale      // That version isn't running or on its way.
+
+// Refuses a request that this caller can't make.
+pub fn Request.check(self, caller: Station) {
+  match self {
+    :report(report) => {
+      if caller == post { fail Refusal.forbidden }
+      if report.next_hop == caller or report.hears.has(caller) { fail Refusal.bad }
+    }
+    :post_hears(stations) => {
+      if caller != post { fail Refusal.forbidden }
+      if stations.has(post) { fail Refusal.bad }
+    }
+    :list => if caller != post { fail Refusal.forbidden }
+    :acknowledge(_) | :status => {}
+  }
+}
 
 // Returns the token in a connection's first line.
 pub fn parse_hello(line: [u8]) -> Str? { (try line.utf8()).strip_prefix("HELLO ") }
@@ -23,7 +44,9 @@ pub fn parse(line: [u8]) -> Request {
     })
     ["ACK", version] => :acknowledge(parse_number(version))
     ["STATUS"] => :status
-    ["REPORT" | "ACK" | "STATUS", ..] => fail Refusal.bad
+    ["HEARS", stations] => :post_hears(parse_stations(stations))
+    ["LIST"] => :list
+    ["REPORT" | "ACK" | "STATUS" | "HEARS" | "LIST", ..] => fail Refusal.bad
     else => fail Refusal.unknown
   }
 }

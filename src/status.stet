@@ -1,6 +1,6 @@
 // What each station is told about itself. README.md explains the fields.
 import ./negotiation { Negotiation, Proposal }
-import ./network { Network, Station, station_count }
+import ./network { Network, post, Station, station_count }
 import ./schedule { Schedule }
 import ./traffic
 
@@ -22,7 +22,7 @@ fn assess(network: Network, schedule: Schedule) -> Assessment {
   }
 }
 
-// Returns each station's line.
+// Returns each station's line. The post has no slots, so its line sums up the whole network.
 pub fn lines(talks: Negotiation) -> List<Text> {
   needs = traffic.needs(talks.network)
   running = assess(talks.network, talks.running)
@@ -38,7 +38,20 @@ pub fn lines(talks: Negotiation) -> List<Text> {
     }
   }
 
+  all[post] = summary(talks, running)
   all
+}
+
+fn summary(talks: Negotiation, running: Assessment) -> Text {
+  stations = List.filled_by(station_count, station => station)
+  short = numbers(stations.filter(station => running.shortfalls[station] > 0))
+  clashing = numbers(stations.filter(station => not running.clashes.slots[station].is_empty()))
+  line = "running={talks.running_version} short_stations={short} clashing_stations={clashing}"
+
+  next = talks.next else return line
+  phase = if next.is_agreed { "agreed" } else { "offered" }
+  waiting = numbers(next.waiting_for(talks.running).map(station => Int(station)))
+  "{line} next={next.version} phase={phase} from={next.from} waiting_for={waiting}"
 }
 
 fn route_word(network: Network, station: Station) -> Str {

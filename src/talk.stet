@@ -4,7 +4,7 @@ import net
 import server/auth_throttle
 import server/config
 import server/listener
-import ./network { post, Station }
+import ./network { post, Report, Station }
 import ./protocol { Refusal, Request }
 import ./state { database }
 
@@ -24,7 +24,7 @@ pub fn handle_connection(edit connection: listener.Connection, tokens: config.To
   var told = ""                      // The caller's status, as it was last sent.
   loop {
     line = read_request(edit connection, caller, edit told)
-    carry_out(caller, protocol.parse(line)) catch e {
+    request = carry_out(caller, line) catch e {
       match e {
         // The caller may be speaking another protocol, so its later lines mustn't run as commands.
         Refusal(:unknown) => return connection.send("ERR unknown\n")
@@ -38,8 +38,7 @@ pub fn handle_connection(edit connection: listener.Connection, tokens: config.To
       continue
     }
 
-    told = database.state().status(caller)
-    connection.send("OK {told}\n")
+    connection.send(reply_to(request, caller, edit told))
   }
 }
 
@@ -88,18 +87,36 @@ fn greeting() -> Text {
   "OK frame={now} frame_slots={frame.slot_count} slot_ms={frame.slot_ms}\n"
 }
 
-fn carry_out(caller: Station, request: Request) {
+// Returns the request, once any change that it makes is on disk.
+fn carry_out(caller: Station, line: [u8]) -> Request {
+  request = protocol.parse(line)
+  request.check(caller)
   match request {
-    :report(report) => {
-      if caller == post { fail Refusal.forbidden }
-      if report.next_hop == caller or report.hears.has(caller) { fail Refusal.bad }
-      state.change((talks, now) => talks.report(caller, report, now))
-    }
+    :report(report) => state.change((talks, now) => talks.report(caller, report, now))
+    :post_hears(hears) => state.change((talks, now) => {
+      talks.report(post, Report { demand: 0, next_hop: post, hears }, now)
+    })
     :acknowledge(version) => state.change((talks, now) => {
       talks.acknowledge(caller, version, now) catch _ { fail Refusal.stale }
     })
-    :status => {}
+    :status | :list => {}
   }
+
+  request
+}
+
+// Returns the reply, which ends with the caller's status.
+fn reply_to(request: Request, caller: Station, edit told: Text) -> Text {
+  saved = database.state()
+  var reply = ""
+  if request is :list {
+    for station in saved.negotiation.network.known_stations() {
+      reply.add("ROW {saved.status(station)}\n")
+    }
+  }
+
+  told = saved.status(caller)
+  reply + "OK {told}\n"
 }
 
 pub fn send_goodbye(socket: net.Conn, reason: listener.EndReason) {
