@@ -137,10 +137,23 @@ test "the post sees the whole network, and what it hears can make a clash" {
   })
 }
 
+test "the post retires a station that holds up a repair, and it can join again" {
+  with_server(() => {
+    start_two()
+    sign_in([0])
+    _ = send(1, "REPORT send=1 to=8 hears=8,9")
+    expect send(0, "RETIRE 0") == "ERR bad"
+    expect send(0, "RETIRE 2") == "OK running=2 short_stations=8 clashing_stations=-"
+
+    rejoined = send(2, "REPORT send=1 to=9 hears=9")
+    expect field(rejoined, "slots") == "-" and field(rejoined, "next_slots") == "1"
+  })
+}
+
 test "only the post can use the post's commands" {
   with_server(() => {
     sign_in([1])
-    for request in ["LIST", "HEARS 2"] { expect send(1, request) == "ERR forbidden" }
+    for request in ["LIST", "HEARS 2", "RETIRE 2"] { expect send(1, request) == "ERR forbidden" }
   })
 }
 

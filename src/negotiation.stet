@@ -35,12 +35,13 @@ pub type Negotiation {
 
   claim if @next is some(next) { next.version == @last_version }
 
-  // Only `advance` changes the slots in use, and only `acknowledge` speaks for a station.
-  claim every method except [advance] {
+  // Only `advance` and `retire` change the slots in use, and only `acknowledge` speaks for a
+  // station.
+  claim every method except [advance, retire] {
     @running == old @running and keeps_agreement(old self, self)
   }
   claim every method except [acknowledge] { adds_no_acknowledgment(old self, self) }
-  claim every method { keeps_its_word(old self, self) }
+  claim every method except [retire] { keeps_its_word(old self, self) }
   claim every method { issues_no_clash(old self, self) }
 
 pub Negotiation is store.Row
@@ -124,6 +125,36 @@ pub fn Negotiation.acknowledge(edit self, station: Station, version: Int, now: F
 
   next.acknowledged.add(station)
   @next = next.agreed_if_complete(@running, now)
+}
+
+// Forgets a station that the operator says is off the air, and frees its slots without asking it.
+pub fn Negotiation.retire(edit self, station: Station, now: FrameNumber) {
+  claim not @network.reports.has(station) and @running.slots[station].is_empty()
+  claim is_same_for_others(old @running, @running, station)
+  claim @last_version >= old @last_version
+  claim if old @next is some(was) and was.is_agreed {
+    @next is some(next) and next.is_agreed and next.version == was.version and next.from == was.from
+  }
+
+  claim if @next is some(next) {
+    if old @next is some(was) and was.version == next.version {
+      is_same_for_others(was.schedule, next.schedule, station) and next.from >= was.from
+    } else {
+      next.version > old @last_version and not next.is_agreed
+    }
+  }
+
+  var network = copy @network
+  network.reports.swap_remove(station)
+  @running.slots[station] = Set()
+  if edit @next is some(next) { next.schedule.slots[station] = Set() }
+  @revise(network, now)
+}
+
+spec fn is_same_for_others(before: Schedule, after: Schedule, station: Station) -> Bool {
+  every other in 0..station_count {
+    other == station or after.slots[other] == before.slots[other]
+  }
 }
 
 // Whether `advance` has anything to do. An offer can only be too far ahead if the clock has been

@@ -106,3 +106,17 @@ test "an offer that was made by a fast clock is made again once the clock is put
   talks.advance(10)
   expect talks.offer().version == 4 and talks.offer().from == 14
 }
+
+test "retiring a silent station lets the others go ahead, with the answers that they gave" {
+  var talks = two_apart()
+  talks.report(1, report(2, 8), 10)
+  talks.report(2, report(2, 9), 10)
+  talks.acknowledge(1, 4, 10)
+  talks.retire(2, 20)
+  expect talks.running == schedule_of([(1, [0])])
+  expect talks.offer().is_agreed and talks.offer().from == 22
+
+  talks.retire(1, 21)
+  talks.advance(22)
+  expect talks.running == Schedule {} and talks.next is none
+}

@@ -7,6 +7,7 @@ pub type Request =
   | status
   | post_hears(Set<Station>)
   | list
+  | retire(Station)
 
 // Why a request was refused. The caller gets "ERR" and the case's name.
 pub type Refusal =
@@ -25,6 +26,10 @@ pub fn Request.check(self, caller: Station) {
     :post_hears(stations) => {
       if caller != post { fail Refusal.forbidden }
       if stations.has(post) { fail Refusal.bad }
+    }
+    :retire(station) => {
+      if caller != post { fail Refusal.forbidden }
+      if station == post { fail Refusal.bad }
     }
     :list => if caller != post { fail Refusal.forbidden }
     :acknowledge(_) | :status => {}
@@ -46,7 +51,8 @@ pub fn parse(line: [u8]) -> Request {
     ["STATUS"] => :status
     ["HEARS", stations] => :post_hears(parse_stations(stations))
     ["LIST"] => :list
-    ["REPORT" | "ACK" | "STATUS" | "HEARS" | "LIST", ..] => fail Refusal.bad
+    ["RETIRE", station] => :retire(parse_station(station))
+    ["REPORT" | "ACK" | "STATUS" | "HEARS" | "LIST" | "RETIRE", ..] => fail Refusal.bad
     else => fail Refusal.unknown
   }
 }

@@ -19,7 +19,8 @@ pub State is store.Tables
 pub State is saved_state.Stored {
   fn add_to_change(before: State, edit after: State, edit _tx: saved_state.Tx) {
     if after.negotiation == before.negotiation and after.statuses.size() == station_count { return }
-    for station, line in status.lines(after.negotiation) {
+    for index, line in status.lines(after.negotiation) {
+      station = Station(index)
       if after.statuses.get(station) != line { after.statuses.put(station, line) }
     }
   }

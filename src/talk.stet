@@ -99,6 +99,7 @@ fn carry_out(caller: Station, line: [u8]) -> Request {
     :acknowledge(version) => state.change((talks, now) => {
       talks.acknowledge(caller, version, now) catch _ { fail Refusal.stale }
     })
+    :retire(station) => state.change((talks, now) => talks.retire(station, now))
     :status | :list => {}
   }
 
