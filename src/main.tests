@@ -1,4 +1,5 @@
 // These tests run the real main on a simulated network, disk and clock.
+import tasks
 import server/scenarios {
   checkpoint, power_loss, send_sigterm, set_disk_fault, start, wait, write_bytes,
 }
@@ -239,5 +240,83 @@ test "a token's name has to be a station's number" {
     since = checkpoint()
     start(["TOKENS=summit:{token(1)}"])
     expect since.exit_codes() == [2]
+  })
+}
+
+// ## Races and faults
+
+test "stations that report at once get one offer, and agree to it at once" {
+  with_server(() => {
+    sign_in([1, 2, 3])
+    simulate(only: [], () => {
+      _ = tasks.map([1, 2, 3], station => send(station, "REPORT send=1 to=0 hears=0"))
+      replies = tasks.map([1, 2, 3], station => send(station, "ACK 3"))
+      expect replies.any(reply => field(reply, "phase") == "agreed")
+    })
+
+    wait(20s)
+    expect [1, 2, 3].map(station => field(status(station), "slots")).sorted() == ["0", "1", "2"]
+  })
+}
+
+test "the last acknowledgment either beats a clashing link or is refused" {
+  with_server(() => {
+    offer_to_two()
+    _ = send(1, "ACK 2")
+    (acked, reported) = simulate(only: [], () => {
+      tasks.all(() => send(2, "ACK 2"), () => send(1, "REPORT send=1 to=8 hears=9"))
+    })
+
+    outcome = (field(reported, "next"), field(reported, "phase"), field(reported, "next_clash"))
+    expect outcome
+      == if acked == "ERR stale" { ("3", "offered", "-") } else { ("2", "agreed", "0") }
+  })
+}
+
+// These run many times, each with a crash, a power loss or a bad disk at a different write.
+test "whatever fails, a confirmed acknowledgment is kept, and nothing starts without it" {
+  with_server(() => {
+    offer_to_two()
+    _ = send(1, "ACK 2")
+    reply = simulate(() => send(2, "ACK 2"))
+
+    wait(20s)
+    start([])
+    reconnect([1])
+    line = status(1)
+    has_started = line == "OK station=1 need=1 route=broken slots=0 short=0 clash=-"
+    is_waiting = field(line, "slots") == "-" and field(line, "phase") == "acked"
+    expect has_started or (is_waiting and not reply.starts_with("OK"))
+  })
+}
+
+test "whatever fails as its frame comes, an agreed schedule starts" {
+  with_server(() => {
+    offer_to_two()
+    for station in [1, 2] { _ = send(station, "ACK 2") }
+    simulate(() => wait(20s))
+
+    wait(2s)
+    reconnect([1])
+    expect status(1) == "OK station=1 need=1 route=broken slots=0 short=0 clash=-"
+  })
+}
+
+test "a clock that's set back doesn't undo a switch" {
+  with_server(() => {
+    start_two()
+    scenarios.move_clock(-1h)
+    wait(5s)
+    expect status(1) == "OK station=1 need=1 route=broken slots=0 short=0 clash=-"
+  })
+}
+
+test "a node that starts with a full disk still tells stations their slots" {
+  with_server(() => {
+    start_two()
+    set_disk_fault(:full)
+    start([])
+    reconnect([1])
+    expect field(status(1), "slots") == "0"
   })
 }
