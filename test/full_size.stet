@@ -1,0 +1,77 @@
+// Runs the built server at its largest size: 255 stations around the post call at once, and fill
+// a frame of 1,024 slots. PROGRAM is the server, and PORT is a free port.
+import exec
+import net
+import settings
+import tasks
+import server/listener
+
+const stations = List.filled_by(255, i => i + 1)
+
+fn token(station: Int) -> Text { "secret-of-station-{station}" }
+
+// Makes one request on a new connection, and returns the reply's lines.
+fn ask(port: net.Port, station: Int, request: Str) -> List<Text> {
+  socket = net.connect("127.0.0.1", port)
+  var connection = listener.wrap_outgoing(socket.id(), 2m), lines = List<Text>()
+  connection.send("HELLO {token(station)}\n{request}\n")
+  _ = connection.read_line(100)
+  loop {
+    line = connection.read_line(32 << 10).utf8_lossy()
+    if line.starts_with("ERR") { panic("{request} got {line}") }
+    if not line.starts_with("NEWS") { lines.push(line) }
+    if line.starts_with("OK") { return lines }
+  }
+}
+
+fn numbers(line: Str, name: Str) -> List<Int> {
+  value = line.words().filter_map(word => word.strip_prefix("{name}=")).first() else ""
+  value.split(',').filter_map(word => word.to_int())
+}
+
+// The last few stations hear all the others, which makes the longest report.
+fn report(port: net.Port, station: Int, demand: Int) {
+  heard = [0] + stations.filter(other => station > 250 and other != station)
+  _ = ask(port, station, "REPORT send={demand} to=0 hears={heard.map(it => "{it}").join(",")}")
+}
+
+// Has the offer acknowledged, and returns the stations' rows once it's running.
+fn switch(port: net.Port) -> List<Text> {
+  summary = ask(port, 0, "STATUS")[0]
+  version = numbers(summary, "next")[0]
+  _ = tasks.map(numbers(summary, "waiting_for"), station => ask(port, station, "ACK {version}"))
+  for _ in 0..100 {
+    var lines = ask(port, 0, "LIST")
+    if lines.pop() is some(last) and numbers(last, "running") == [version] { return lines }
+    _ = tasks.sleep(200ms)
+  }
+
+  panic("the schedule didn't start")
+}
+
+fn check(rows: [Text], used: Int, short: Int) {
+  slots = rows.flat_map(row => numbers(row, "slots"))
+  if Set.of(slots).size != slots.size { panic("two stations share a slot") }
+  if slots.size != used { panic("{slots.size} slots are in use, and not {used}") }
+  if rows.any(row => numbers(row, "slots").is_empty()) { panic("a station has no slot") }
+  if rows.sum(row => numbers(row, "short")[0]) != short { panic("the shortfall is wrong") }
+}
+
+fn main() {
+  program = Env.get("PROGRAM") else panic("PROGRAM isn't set")
+  port = settings.port("PORT") else panic("PORT isn't set")
+  tokens = List.filled_by(256, station => "{station}:{token(station)}").join(",")
+  arguments = ["--listen", "127.0.0.1:{port}", "--slots", "1024", "--slot-ms", "1"]
+  start = exec.Start { output: :pipe, error: :inherit, settings: [exec.any_env("TOKENS", tokens)] }
+  :started(server) =
+    exec.start(exec.any_program(program, arguments), start) else panic("the server didn't start")
+  if Exec.stream(server, :output)?.next() is none { panic("the server didn't start") }
+
+  _ = tasks.map(stations, station => report(port, station, 4))
+  check(switch(port), used: 1_020, short: 0)
+
+  report(port, 1, 1_024)
+  check(switch(port), used: 1_024, short: 254 * 4)
+
+  if exec.stop(server, :term, 10s) is not :exited(0) { panic("the server didn't stop cleanly") }
+}
