@@ -43,6 +43,7 @@ pub type Negotiation {
   claim every method except [acknowledge] { adds_no_acknowledgment(old self, self) }
   claim every method except [retire] { keeps_its_word(old self, self) }
   claim every method { issues_no_clash(old self, self) }
+  claim every method except [report, retire, revise] { identical(@network, old @network) }
 
 pub Negotiation is store.Row
 
@@ -91,6 +92,7 @@ pub data Stale {}
 
 pub fn Negotiation.report(edit self, station: Station, report: Report, now: FrameNumber) {
   claim @network.reports.get(station) == report
+  claim keeps_other_reports(old @network, @network, station)
 
   if @network.reports.get(station) == report { return }
   var network = copy @network
@@ -130,6 +132,7 @@ pub fn Negotiation.acknowledge(edit self, station: Station, version: Int, now: F
 // Forgets a station that the operator says is off the air, and frees its slots without asking it.
 pub fn Negotiation.retire(edit self, station: Station, now: FrameNumber) {
   claim not @network.reports.has(station) and @running.slots[station].is_empty()
+  claim keeps_other_reports(old @network, @network, station)
   claim is_same_for_others(old @running, @running, station)
   claim @last_version >= old @last_version
   claim if old @next is some(was) and was.is_agreed {
@@ -149,6 +152,12 @@ pub fn Negotiation.retire(edit self, station: Station, now: FrameNumber) {
   @running.slots[station] = Set()
   if edit @next is some(next) { next.schedule.slots[station] = Set() }
   @revise(network, now)
+}
+
+spec fn keeps_other_reports(before: Network, after: Network, station: Station) -> Bool {
+  every other in 0..station_count {
+    other == station or after.reports.get(other) == before.reports.get(other)
+  }
 }
 
 spec fn is_same_for_others(before: Schedule, after: Schedule, station: Station) -> Bool {
