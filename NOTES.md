@@ -12,3 +12,16 @@
 5. A new link moves few stations, and a report that calls for no change moves nobody.
 6. What the node has confirmed survives a crash or a power failure.
 7. Nobody else can report or acknowledge in my name.
+
+## Other rules
+- Either side's report makes a link, and so does forwarding. The post, and a station that's heard but never calls, each count as a hop.
+- The post gets no slots. The negotiation is assumed to travel outside the scheduled slots.
+- A relay that hasn't reported gets no slots, and is shown as short of all that it's sent. Stations behind it, or on a loop, still get theirs.
+- Slots that a station no longer needs are taken back, which it has to acknowledge like any other change.
+- A full frame is shared in proportion to need. No station loses its only slot to a newcomer, but a clash with no room to move can leave one with none.
+- If small changes leave a shortfall, and planning from nothing leaves none, the larger change is offered.
+- An offer is for 4 frames ahead, and never expires. If the last acknowledgment is late, the switch is 2 frames after it.
+- A report replaces an open offer only if that now clashes, no longer suits the needs, or waits for a station that needn't change. Everyone then has to acknowledge the new version.
+- A report never expires, and a retired station joins again by reporting.
+- If the node's clock is set back, a switch that has happened stays, an agreed one waits for its frame, and an open offer is made again for a nearer frame.
+- A caller has 30 seconds to say HELLO, and may then stay silent for as long as it likes.
