@@ -38,9 +38,9 @@ fn read_tokens() -> config.Tokens {
 // The radios' slots and frame numbers would mean something else in another frame, so the first
 // report fixes it.
 fn set_frame(frame: Frame) {
+  saved = database.state().negotiation.frame
+  if saved == frame { return }
   state.change((talks, _) => {
-    saved = talks.frame
-    if saved == frame { return }
     if talks != Negotiation(saved) {
       fail config.exit_error(
         2,
@@ -74,6 +74,7 @@ fn main() {
   folder: Path = options.data?.path() else "data"
   with saved_state.Store = database.open_in(folder, saved_state.Options {}) {
     set_frame(Frame { slot_count: options.slots, slot_ms: options.slot_ms })
+    state.prepare_statuses()
     database.upkeep().run(() => serve(options.listen, tokens))
   }
 }

@@ -316,7 +316,12 @@ test "a node that starts with a full disk still tells stations their slots" {
     start_two()
     set_disk_fault(:full)
     start([])
-    reconnect([1])
+    reconnect([1, 2])
     expect field(status(1), "slots") == "0"
+
+    set_disk_fault(:ok)
+    wait(1m)
+    _ = send(1, "REPORT send=1 to=8 hears=9")
+    expect news(2).map(line => field(line, "phase")) == ["offered"]
   })
 }

@@ -32,7 +32,12 @@ pub State is saved_state.Stored {
 pub const database = saved_state.Database<State>.new()
 
 pub fn State.status(self, station: Station) -> Text {
-  @statuses.get(station) else panic("main makes a change before it listens")
+  @statuses.get(station) else status.lines(@negotiation)[station]
+}
+
+// The statuses aren't saved, so after a start they're slow to read until some change has made them.
+pub fn prepare_statuses() {
+  change((_, _) => {}) catch e { Log.line("can't save changes yet: {e}") }
 }
 
 // Runs `apply` with the current frame's number, and returns once the change is on disk.
