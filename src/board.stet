@@ -1,6 +1,6 @@
 // A schedule that's being planned, with the counts that make each step of the planner quick.
 import ./network { Network, Station, station_count }
-import ./schedule { Schedule, Slot, SlotCount }
+import ./schedule { fits_frame, Schedule, Slot, SlotCount }
 import ./traffic
 
 pub type Board {
@@ -14,6 +14,8 @@ pub type Board {
   // For each station, how many slots have no users.
   pub readonly free_counts: List<Size>,
 }
+  claim fits_frame(@schedule, @slot_count)
+  claim every counts in @users { counts.size == @slot_count }
 
 // Returns a board on which nobody has a slot.
 pub fn Board.new(network: Network, slot_count: SlotCount) -> Board {
@@ -30,6 +32,7 @@ pub fn Board.new(network: Network, slot_count: SlotCount) -> Board {
 
 pub fn Board.give(edit self, station: Station, slot: Slot) {
   require not @schedule.slots[station].has(slot)
+  proved require slot < @slot_count
 
   @schedule.slots[station].add(slot)
   @count_users(station, slot, 1)

@@ -5,7 +5,7 @@ import server/store
 import ./frame { Frame, FrameNumber }
 import ./network { Network, Report, Station, station_count }
 import ./planner
-import ./schedule { is_clash_free, Schedule }
+import ./schedule { fits_frame, is_clash_free, Schedule }
 
 const offer_notice = 4      // An offer is for this many frames ahead.
 const agreement_notice = 2  // This leaves at least one whole frame to hear that it's agreed.
@@ -34,6 +34,10 @@ pub type Negotiation {
   }
 
   claim if @next is some(next) { next.version == @last_version }
+
+  // No slot that's in use or on offer lies outside the frame.
+  claim fits_frame(@running, @frame.slot_count)
+  claim if @next is some(next) { fits_frame(next.schedule, @frame.slot_count) }
 
   // Only `advance` and `retire` change the slots in use, and only `acknowledge` speaks for a
   // station.
@@ -219,6 +223,8 @@ fn Negotiation.is_still_good(
   network: Network,
   changed_by_new_offer: Set<Station>,
 ) -> Bool {
+  proved require fits_frame(offer.schedule, @frame.slot_count)
+
   changed_by_new_offer.has_all(offer.waiting_for(@running))
     and not offer.schedule.has_clash(network)
     and planner.plan(network, @frame.slot_count, offer.schedule) == offer.schedule

@@ -2,11 +2,13 @@
 // It's greedy, since finding the smallest change, or the fullest frame, is NP-hard.
 import ./board { Board }
 import ./network { Network, Station, station_count }
-import ./schedule { is_clash_free, Schedule, Slot, SlotCount }
+import ./schedule { fits_frame, is_clash_free, Schedule, Slot, SlotCount }
 
 // Planning again from the result, for the same network, changes nothing. The negotiation relies on
 // that to come to rest.
 pub fn plan(network: Network, slot_count: SlotCount, running: Schedule) -> Schedule {
+  proved require fits_frame(running, slot_count)
+  claim fits_frame(result, slot_count)
   claim is_clash_free(network, result)
 
   empty = Board(network, slot_count)
@@ -22,6 +24,8 @@ pub fn plan(network: Network, slot_count: SlotCount, running: Schedule) -> Sched
 }
 
 fn adjust(take board: Board, running: Schedule) -> Board {
+  proved require fits_frame(running, board.slot_count)
+
   for station in 0..station_count {
     for slot in running.slots[station] { board.give(station, slot) }
   }
@@ -73,6 +77,8 @@ fn next_to_yield(board: Board, running: Schedule) -> Station? {
 // Hands out one slot at a time, each to the station that has the least of what it wants. This ends,
 // since each step raises one station's share, and leaves any that it lowers above where that was.
 fn fill(edit board: Board, running: Schedule) {
+  proved require fits_frame(running, board.slot_count)
+
   var has_progressed = true
   while has_progressed {
     has_progressed = false
@@ -87,6 +93,8 @@ fn fill(edit board: Board, running: Schedule) {
 }
 
 fn gain_slot(edit board: Board, running: Schedule, station: Station) -> Bool {
+  proved require fits_frame(running, board.slot_count)
+
   slot = free_slot(board, running, station)
     else cheapest_used_slot(board, running, station)
     else return false

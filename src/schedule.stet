@@ -7,6 +7,12 @@ pub type SlotCount = Int where 1 <= it <= max_slots
 pub data Schedule { slots: List<Set<Slot>> = List.filled(station_count, Set<Slot>()) }
   where slots.size == station_count
 
+pub spec fn fits_frame(schedule: Schedule, slot_count: Int) -> Bool {
+  every station in 0..station_count {
+    every slot in schedule.slots[station] { slot < slot_count }
+  }
+}
+
 pub spec fn is_clash_free(network: Network, schedule: Schedule) -> Bool {
   every a in 0..station_count {
     every b in 0..station_count {
