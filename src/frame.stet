@@ -8,6 +8,9 @@ pub type FrameNumber = Int
 pub data Frame { slot_count: SlotCount = 64, slot_ms: SlotMs = 250 }
 
 pub fn Frame.number_at(self, time: Moment) -> FrameNumber {
+  spec length = @slot_count * @slot_ms
+  claim result * length <= time.ms() < (result + 1) * length
+
   time.ms().floor_div(@slot_count * @slot_ms)
 }
 

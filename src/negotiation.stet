@@ -89,6 +89,15 @@ spec fn issues_no_clash(before: Negotiation, after: Negotiation) -> Bool {
   }
 }
 
+// When an offer becomes agreed, a whole frame is still to pass before its switch, in which the
+// radios can hear of it. This doesn't name `agreement_notice`, so that a change to that is caught.
+spec fn gives_notice(before: Negotiation, after: Negotiation, now: FrameNumber) -> Bool {
+  if after.next is some(next) and next.is_agreed {
+    (before.next is some(was) and was.is_agreed and was.version == next.version)
+      or next.from > now + 1
+  }
+}
+
 pub fn Negotiation.new(frame: Frame) -> Negotiation { Negotiation { frame } }
 
 // The version that was acknowledged isn't the running one, or the one that's on its way.
@@ -97,6 +106,7 @@ pub data Stale {}
 pub fn Negotiation.report(edit self, station: Station, report: Report, now: FrameNumber) {
   claim @network.reports.get(station) == report
   claim keeps_other_reports(old @network, @network, station)
+  claim gives_notice(old self, self, now)
 
   if @network.reports.get(station) == report { return }
   var network = copy @network
@@ -109,6 +119,7 @@ pub fn Negotiation.acknowledge(edit self, station: Station, version: Int, now: F
   spec is_next = old @next is some(was) and was.version == version
 
   claim succeeds == (is_next or version == old @running_version)
+  claim gives_notice(old self, self, now)
   claim every other in 0..station_count {
     if @has_acknowledgment(other) {
       (old self).has_acknowledgment(other) or (other == station and is_next)
@@ -139,6 +150,7 @@ pub fn Negotiation.retire(edit self, station: Station, now: FrameNumber) {
   claim keeps_other_reports(old @network, @network, station)
   claim is_same_for_others(old @running, @running, station)
   claim @last_version >= old @last_version
+  claim gives_notice(old self, self, now)
   claim if old @next is some(was) and was.is_agreed {
     @next is some(next) and next.is_agreed and next.version == was.version and next.from == was.from
   }
@@ -179,6 +191,7 @@ pub fn Negotiation.is_due(self, now: FrameNumber) -> Bool {
 
 // Starts the agreed schedule once its frame has come, and makes the next offer if one is needed.
 pub fn Negotiation.advance(edit self, now: FrameNumber) {
+  claim gives_notice(old self, self, now)
   claim if old @next is some(was) and was.is_agreed and was.from <= now {
     @running == was.schedule and @running_version == was.version
   } else {
@@ -196,6 +209,8 @@ pub fn Negotiation.advance(edit self, now: FrameNumber) {
 
 // Takes on the network, and makes, keeps, replaces or withdraws the offer to suit it.
 fn Negotiation.revise(edit self, take network: Network, now: FrameNumber) {
+  claim gives_notice(old self, self, now)
+
   if @next is some(next) and next.is_agreed {
     @network = network
     return

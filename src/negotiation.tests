@@ -43,6 +43,14 @@ test "an offer waits for the station that it changes, and a late answer puts the
   expect talks.offer().is_agreed and talks.offer().from == 502
 }
 
+test "the last acknowledgment leaves a whole frame before the switch, whenever it comes" {
+  (now, from) = each((0, 14), (12, 14), (13, 15), (14, 16), (15, 17))
+  var talks = two_apart()
+  talks.report(1, report(1, 8, [9]), 10)
+  talks.acknowledge(2, 3, now)
+  expect talks.offer().is_agreed and talks.offer().from == from
+}
+
 test "an acknowledgment can be repeated, and doesn't carry over to another offer" {
   var talks = two_apart()
   talks.acknowledge(1, 2, 10)
