@@ -33,7 +33,11 @@ pub type Negotiation {
     }
   }
 
-  claim if @next is some(next) { next.version == @last_version }
+  // The version that's on its way is the newest, so it can't be taken for the running one.
+  claim @running_version <= @last_version
+  claim if @next is some(next) {
+    next.version == @last_version and next.version > @running_version
+  }
 
   // No slot that's in use or on offer lies outside the frame.
   claim fits_frame(@running, @frame.slot_count)
@@ -126,8 +130,10 @@ pub fn Negotiation.acknowledge(edit self, station: Station, version: Int, now: F
     }
   }
 
+  claim if not is_next { identical(self, old self) }
+
   // The last acknowledgment that an offer needs makes it agreed.
-  claim if is_next and version != old @running_version {
+  claim if is_next {
     @next is some(next)
       and (next.is_agreed
         or (next.acknowledged.has(station) and any other in 0..station_count {
@@ -251,6 +257,11 @@ pub fn Proposal.waiting_for(self, running: Schedule) -> Set<Station> {
 
 // A late acknowledgment puts the switch off, so that the others have time to hear of it.
 fn Proposal.agreed_if_complete(take self, running: Schedule, now: FrameNumber) -> Proposal {
+  claim result.is_agreed or any station in 0..station_count {
+    running.slots[station] != result.schedule.slots[station]
+      and not result.acknowledged.has(station)
+  }
+
   waiting = @waiting_for(running)
   for station in 0..station_count {
     if waiting.has(station) { return self }
