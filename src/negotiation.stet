@@ -24,7 +24,7 @@ pub type Negotiation {
   pub readonly running: Schedule = Schedule {},
   pub readonly running_version: Int = 0,
   pub readonly next: Proposal? = none,
-  last_version: Int = 0,
+  pub readonly last_version: Int = 0,
 }
   // Nothing is agreed without every station that it changes.
   claim if @next is some(next) and next.is_agreed {
@@ -49,6 +49,7 @@ pub type Negotiation {
     @running == old @running and keeps_agreement(old self, self)
   }
   claim every method except [acknowledge] { adds_no_acknowledgment(old self, self) }
+  claim every method { keeps_acknowledgments(old self, self) }
   claim every method except [retire] { keeps_its_word(old self, self) }
   claim every method { issues_no_clash(old self, self) }
   claim every method except [report, retire, revise] { identical(@network, old @network) }
@@ -64,6 +65,12 @@ spec fn adds_no_acknowledgment(before: Negotiation, after: Negotiation) -> Bool 
     if after.has_acknowledgment(station) {
       before.has_acknowledgment(station) and after.last_version == before.last_version
     }
+  }
+}
+
+spec fn keeps_acknowledgments(before: Negotiation, after: Negotiation) -> Bool {
+  if before.next is some(was) and after.next is some(next) and next.version == was.version {
+    every station in was.acknowledged { next.acknowledged.has(station) }
   }
 }
 
@@ -84,7 +91,7 @@ spec fn keeps_its_word(before: Negotiation, after: Negotiation) -> Bool {
 }
 
 // An offer has no clash when it's made, and gains none up to and including the step that agrees it.
-spec fn issues_no_clash(before: Negotiation, after: Negotiation) -> Bool {
+pub spec fn issues_no_clash(before: Negotiation, after: Negotiation) -> Bool {
   if after.next is some(next) {
     is_clash_free(after.network, next.schedule)
       or (before.next is some(was)

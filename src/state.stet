@@ -3,8 +3,9 @@ import server/rules
 import server/saved_state
 import server/store
 import ./frame { Frame, FrameNumber }
-import ./negotiation { Negotiation }
+import ./negotiation { issues_no_clash, Negotiation }
 import ./network { Station, station_count }
+import ./promises
 import ./status
 
 pub type State {
@@ -25,8 +26,35 @@ pub State is saved_state.Stored {
     }
   }
 
-  // Negotiation's own claims cover every change.
-  fn rules(_before: State, _after: State, edit _tx: saved_state.Tx) {}
+  // Negotiation's claims are about its methods. These also cover a change that replaces it.
+  fn rules(before: State, after: State, edit tx: saved_state.Tx) {
+    was = before.negotiation
+    talks = after.negotiation
+    time: Moment = tx.now
+
+    kept_frame = tx.keeps_rule("a frame that's in use stays", promises.keeps_frame(was, talks))
+    proved require kept_frame
+
+    kept_slots = tx.keeps_rule("slots change by agreement", promises.keeps_slots(was, talks, time))
+    proved require kept_slots
+
+    kept_agreement =
+      tx.keeps_rule("an agreement is final", promises.keeps_agreement(was, talks, time))
+    proved require kept_agreement
+
+    kept_versions = tx.keeps_rule("a version means one thing", promises.keeps_versions(was, talks))
+    proved require kept_versions
+
+    gave_notice = tx.keeps_rule("a switch has notice", promises.gives_notice(was, talks, time))
+    proved require gave_notice
+
+    kept_to_one =
+      tx.keeps_rule("a change is for one station", promises.concerns_one_station(was, talks, time))
+    proved require kept_to_one
+
+    // This isn't run as well, since it would look for the same clashes a second time.
+    proved require tx.skips_proof or issues_no_clash(was, talks)
+  }
 }
 
 pub const database = saved_state.Database<State>.new()
