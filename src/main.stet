@@ -11,11 +11,26 @@ import server/listener
 import server/saved_state
 import ./frame { Frame, SlotMs }
 import ./negotiation { Negotiation }
+import ./network { post }
 import ./protocol
 import ./schedule { SlotCount }
 import ./state { database }
 import ./talk
 import ./timer
+
+// Nothing is reported or acknowledged in a station's name, except on a connection that signed in as
+// that station. Only the post retires a station.
+claim before Negotiation.report(_, station, _, _) inside talk.handle_connection {
+  talk.sign_in returned some(station)
+}
+
+claim before Negotiation.acknowledge(_, station, _, _) inside talk.handle_connection {
+  talk.sign_in returned some(station)
+}
+
+claim before Negotiation.retire(_, _, _) inside talk.handle_connection {
+  talk.sign_in returned some(post)
+}
 
 data Options is cli.Cli {
   listen: net.Address,    // where stations connect

@@ -214,6 +214,44 @@ test "nothing is run for a caller without a token, or after a line that isn't a 
   })
 }
 
+test "a station can't acknowledge for another, or become another by a second HELLO" {
+  with_server(() => {
+    offer_to_two()
+    sign_in([0])
+    for station in [0, 1, 1] { _ = send(station, "ACK 2") }
+    expect send(1, "HELLO {token(2)}\nACK 2") == "ERR unknown"
+    wait(1m)
+    expect field(status(0), "waiting_for") == "2" and field(status(0), "running") == "0"
+  })
+}
+
+test "nothing that others are told, or that's logged, depends on a station's token" {
+  secret = each("a-first-secret-for-station-1", "B-SECOND-AND-LONGER-SECRET-OF-THAT-STATION")
+  with_server(() => {
+    since = checkpoint()
+    start(["TOKENS=0:{token(0)},1:{secret},2:{token(2)}"])
+    expect send(1, "HELLO {secret}\nREPORT send=0 to=0 hears=2").contains("OK station=1")
+
+    for guess in ["", "1", secret[..secret.size - 1], "{secret}x", "{secret} ", "1:{secret}"] {
+      expect exchange(9, "HELLO {guess}\n") == ["ERR token"]
+    }
+
+    expect exchange(2, "HELLO {token(2)}\nLIST\nACK 1\nACK\nWHO 1\n")[1..] == [
+      "NEWS station=2 need=0 route=unreported slots=- short=0 clash=-",
+      "ERR forbidden",
+      "ERR stale",
+      "ERR bad",
+      "ERR unknown",
+    ]
+    expect exchange(0, "HELLO {token(0)}\nLIST\n")[1..] == [
+      "NEWS running=0 short_stations=- clashing_stations=-",
+      "ROW station=1 need=0 route=ok slots=- short=0 clash=-",
+      "OK running=0 short_stations=- clashing_stations=-",
+    ]
+    expect not since.was_logged(secret[..16])
+  })
+}
+
 test "a report that can't be saved isn't confirmed" {
   with_server(() => {
     sign_in([1])
@@ -234,11 +272,11 @@ test "a shutdown doesn't wait for an idle station" {
   })
 }
 
-test "a token's name has to be a station's number" {
+test "a token's name has to be a station's number, and two stations can't share a token" {
   with_server(() => {
     send_sigterm()
     since = checkpoint()
-    start(["TOKENS=summit:{token(1)}"])
+    start([each("TOKENS=summit:{token(1)}", "TOKENS=1:{token(1)},2:{token(1)}")])
     expect since.exit_codes() == [2]
   })
 }

@@ -70,6 +70,8 @@ pub fn prepare_statuses() {
 
 // Runs `apply` with the current frame's number, and returns once the change is on disk.
 pub fn change<E: Copy + Owned>(apply: pure fn(edit Negotiation, FrameNumber) fails E uses nothing) {
+  claim if succeeds { saved_state.Database.change returned _ }
+
   database.change(rules.no_caller(), (state, tx) => {
     now = state.negotiation.frame.number_at(tx.now)
     apply(edit state.negotiation, now)

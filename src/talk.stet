@@ -4,6 +4,7 @@ import net
 import server/auth_throttle
 import server/config
 import server/listener
+import ./negotiation { Negotiation }
 import ./network { post, Report, Station }
 import ./protocol { Refusal, Request }
 import ./state { database }
@@ -18,6 +19,8 @@ pub const options: listener.Options = listener.Options {
 }
 
 pub fn handle_connection(edit connection: listener.Connection, tokens: config.Tokens) {
+  claim before reply_to(_, _, _) { last carry_out returned _ }
+
   caller = sign_in(edit connection, tokens) else return
   connection.send(greeting())
   connection.idle_timeout = forever  // A station may only listen. TCP keepalive drops a dead one.
@@ -65,6 +68,10 @@ fn read_request(
 
 // Returns the station whose token is in the first line, or tells the caller why there's none.
 fn sign_in(edit connection: listener.Connection, tokens: config.Tokens) -> Station? {
+  claim if succeeds and result is some(station) {
+    any auth_throttle.verify_token_text returned :valid(name) { name.parse_digits(10) == station }
+  }
+
   connection.mark_idle()
   line = connection.read_line(max_line_size)
   token = protocol.parse_hello(line) else {
@@ -89,6 +96,19 @@ fn greeting() -> Text {
 
 // Returns the request, once any change that it makes is on disk.
 fn carry_out(caller: Station, line: [u8]) -> Request {
+  claim if succeeds and result is not (:status | :list) { state.change returned _ }
+
+  // What's acknowledged, retired or reported is what the line says.
+  claim before Negotiation.acknowledge(_, _, version, _) {
+    protocol.parse returned :acknowledge(version)
+  }
+
+  claim before Negotiation.retire(_, station, _) { protocol.parse returned :retire(station) }
+  claim before Negotiation.report(_, _, report, _) {
+    protocol.parse returned :report(report)
+      or (report.demand == 0 and protocol.parse returned :post_hears(report.hears))
+  }
+
   request = protocol.parse(line)
   request.check(caller)
   match request {
