@@ -3,6 +3,8 @@ import tasks
 import server/scenarios {
   checkpoint, power_loss, send_sigterm, set_disk_fault, start, wait, write_bytes,
 }
+import ./examples { report }
+import ./status as status_text
 
 with scenarios
 
@@ -349,6 +351,27 @@ test "a clock that's set back doesn't undo a switch" {
   })
 }
 
+test "after the clock is set back, an agreed switch waits, and an open offer is made again" {
+  with_server(() => {
+    offer_to_two()
+    scenarios.move_clock(-1h)
+    wait(2s)
+    offer = status(1)
+    expect field(offer, "next") == "3"
+    expect number(offer, "from") * 4_000 <= (Clock.now() + 16s).ms()
+
+    for station in [1, 2] { _ = send(station, "ACK 3") }
+    agreed = status(1)
+    scenarios.move_clock(-1h)
+    wait(1m)
+    expect status(1) == agreed and field(agreed, "phase") == "agreed"
+
+    scenarios.move_clock(1h)
+    wait(2s)
+    expect field(status(1), "slots") == "0"
+  })
+}
+
 test "a node that starts with a full disk still tells stations their slots" {
   with_server(() => {
     start_two()
@@ -361,5 +384,87 @@ test "a node that starts with a full disk still tells stations their slots" {
     wait(1m)
     _ = send(1, "REPORT send=1 to=8 hears=9")
     expect news(2).map(line => field(line, "phase")) == ["offered"]
+  })
+}
+
+// ## Generated sessions
+
+type Member = Int where 1 <= it <= 3
+type Peer = Int where 0 <= it <= 4
+type Few = Int where 0 <= it <= 2
+
+type Action =
+  | reports(station: Member, demand: Few, next_hop: Peer)
+  | post_hears(Member)
+  | acknowledges(Member)
+  | all_acknowledge
+  | retires(Member)
+  | frames_pass(pairs: Few)
+  | power_fails
+
+type Actions = List<Action> where it.size <= 16
+
+// These frames are so long that the requests' own time never adds up to one.
+const long_frame = Frame { slot_count: 4, slot_ms: 60_000 }
+
+// Takes the action both at the server and in `talks`.
+fn act(action: Action, edit talks: Negotiation) {
+  now = long_frame.number_at(Clock.now())
+  match action {
+    :reports(station, demand, next_hop) => {
+      reply = send(station, "REPORT send={demand} to={next_hop} hears=-")
+      if station == next_hop {
+        expect reply == "ERR bad"
+        return
+      }
+
+      talks.report(station, report(demand, next_hop), now)
+      expect reply == "OK {status_text.lines(talks)[station]}"
+    }
+    :post_hears(station) => {
+      talks.report(post, report(0, post, [station]), now)
+      expect send(post, "HEARS {station}") == "OK {status_text.lines(talks)[post]}"
+    }
+    :acknowledges(station) => {
+      version = talks.next?.version else talks.running_version
+      talks.acknowledge(station, version, now)
+      expect send(station, "ACK {version}") == "OK {status_text.lines(talks)[station]}"
+    }
+    :all_acknowledge => for station in 1..=3 { act(:acknowledges(station), edit talks) }
+    :retires(station) => {
+      talks.retire(station, now)
+      expect send(post, "RETIRE {station}") == "OK {status_text.lines(talks)[post]}"
+    }
+    :frames_pass(pairs) => {
+      scenarios.move_clock(8m * pairs)
+      wait(2s)
+      talks.advance(now + 2 * pairs)
+    }
+    :power_fails => {
+      power_loss()
+      start([])
+      reconnect([0, 1, 2, 3])
+    }
+  }
+}
+
+fn expect_same_statuses(talks: Negotiation) {
+  lines = status_text.lines(talks)
+  rows = talks.network.known_stations().map(station => "ROW {lines[station]}\n")
+  expect send(post, "LIST") == "{rows.join("")}OK {lines[post]}"
+}
+
+// radios.tests judges the negotiation itself. This is about the server around it.
+test "the server shows all that it has confirmed, even after a power failure" (actions: Actions) {
+  set_time_limit(120s)
+  with_server(() => {
+    scenarios.move_clock(long_frame.time_left(Clock.now()))
+    start(["--listen", "127.0.0.1:8090", "--slots", "4", "--slot-ms", "60000"])
+    sign_in([0, 1, 2, 3])
+    var talks = Negotiation(long_frame)
+    for action in actions + [:power_fails] {
+      act(action, edit talks)
+      expect_same_statuses(talks)
+    }
   })
 }
