@@ -2,12 +2,13 @@
 // when to transmit. The lines are judged by a plain model that's written from the spec.
 import ./examples { report }
 import ./frame { Frame }
-import ./negotiation { Negotiation }
+import ./negotiation { Negotiation, Stale }
 import ./status
 
 type Member = Int where 1 <= it <= 5
 type Peer = Int where 0 <= it <= 7  // This includes the post, and two stations that never call.
 type Few = Int where 0 <= it <= 2
+type Frames = Int where 0 <= it <= 4
 type SmallFrame = Int where 2 <= it <= 10
 
 type Step =
@@ -15,7 +16,9 @@ type Step =
   | listens(station: Member)
   | acknowledges(station: Member, does_arrive: Bool)
   | all_acknowledge  // Each hears the offer and answers, and then hears no more.
-  | frames_pass(Few)
+  | frames_pass(Frames)
+  | post_hears(Peer)  // The post itself stands for nobody.
+  | retires(station: Member)
 
 type Steps = List<Step> where it.size <= 64
 
@@ -40,11 +43,33 @@ fn Radio.on_air(self, now: Int) -> List<Int> {
 
 data Told { demand: Int, next_hop: Int, hears: Int }
 
+// The slots of stations 0 to 7.
+type Slots = List<List<Int>>
+
+// The model's own record of an offer. Its acknowledgments are the ones that the radios got through.
+data Offer {
+  version: Int,
+  slots: Slots,
+  from: Int,
+  acknowledged: Set<Int> = Set(),
+  is_agreed: Bool = false,
+}
+
 type Hillside {
   talks: Negotiation,
+  lines: List<Text>,
   now: Int = 0,
   radios: List<Radio> = List.filled(6, Radio {}),
   told: Map<Int, Told> = Map(),
+  running: Slots = List.filled(8, List<Int>()),
+  running_version: Int = 0,
+  offer: Offer? = none,
+  newest_version: Int = 0,
+}
+
+fn Hillside.new(slot_count: SmallFrame) -> Hillside {
+  talks = Negotiation(Frame { slot_count })
+  Hillside { talks, lines: status.lines(talks) }
 }
 
 fn Hillside.play(edit self, step: Step) {
@@ -53,34 +78,124 @@ fn Hillside.play(edit self, step: Step) {
       if station == next_hop or station == hears { return }
       @told[station] = Told { demand, next_hop, hears }
       @talks.report(station, report(demand, next_hop, [hears]), @now)
+      @judge()
     }
-    :listens(station) => @radios[station].line = status.lines(@talks)[station]
+    :post_hears(hears) => {
+      @told[0] = Told { demand: 0, next_hop: 0, hears }
+      @talks.report(0, report(0, 0, if hears == 0 { [] } else { [hears] }), @now)
+      @judge()
+    }
+    :retires(station) => {
+      @radios[station] = Radio {}  // The operator vouches that it's off the air.
+      @told.swap_remove(station)
+      @running[station] = []
+      if edit @offer is some(offer) { offer.slots[station] = [] }
+      @talks.retire(station, @now)
+      @judge()
+    }
+    :listens(station) => @radios[station].line = @lines[station]
     :acknowledges(station, does_arrive) => {
       [version] = numbers(@radios[station].line, "next") else return
       @radios[station].promised = version
-      if does_arrive {
-        @talks.acknowledge(station, version, @now) catch _ {}
-      }
+      if does_arrive { @receive_acknowledgment(station, version) }
     }
     :all_acknowledge => {
-      lines = status.lines(@talks)
-      for station in 1..=5 {
-        @radios[station].line = lines[station]
-        @play(:acknowledges(station, true))
-      }
+      for station in 1..=5 { @play(:listens(station)) }
+      for station in 1..=5 { @play(:acknowledges(station, true)) }
     }
-    :frames_pass(pairs) => for _ in 0..2 * pairs {
-      @now += 1
-      @talks.advance(@now)
-      @expect_radios_in_their_slots()
+    :frames_pass(count) => for _ in 0..count { @begin_frame() }
+  }
+
+  @expect_radios_in_their_slots()
+}
+
+fn Hillside.receive_acknowledgment(edit self, station: Member, version: Int) {
+  if edit @offer is some(offer) and offer.version == version {
+    offer.acknowledged.add(station)
+    @talks.acknowledge(station, version, @now)
+  } else if version == @running_version {
+    @talks.acknowledge(station, version, @now)
+  } else {
+    expect @talks.acknowledge(station, version, @now) fails Stale {}
+  }
+
+  @judge()
+}
+
+fn Hillside.begin_frame(edit self) {
+  @now += 1
+  if @offer is some(offer) and offer.is_agreed and offer.from == @now {
+    @running = offer.slots
+    @running_version = offer.version
+    @offer = none
+  }
+
+  @talks.advance(@now)
+  @judge()
+  @expect_radios_in_their_slots()
+}
+
+// Reads the node's lines again, and holds them to the model.
+fn Hillside.judge(edit self) {
+  @lines = status.lines(@talks)
+  expect numbers(@lines[0], "running") == [@running_version]
+  for station in 1..=7 {
+    expect numbers(@lines[station], "slots") == @running[station]
+  }
+
+  @follow_offer()
+  @expect_true_lines()
+}
+
+// The node chooses what to offer, and when to replace an offer. The model says what follows.
+fn Hillside.follow_offer(edit self) {
+  shown = numbers(@lines[0], "next").first()
+  if @offer is some(was) and was.is_agreed { expect shown == was.version }
+
+  earlier = @offer.take()
+  version = shown else return
+  slots = List.filled_by(8, at => {
+    if field(@lines[at], "next_slots") == "" {
+      @running[at]
+    } else {
+      numbers(@lines[at], "next_slots")
+    }
+  })
+
+  var offer = Offer { version, slots, from: @now + 4 }
+  if earlier is some(was) and was.version == version {
+    offer = was
+  } else {
+    expect version > @newest_version and slots != @running
+    @newest_version = version
+  }
+
+  expect slots == offer.slots
+  expect slots.all(own => own.all(slot => slot < @talks.frame.slot_count))
+
+  changed = [1, 2, 3, 4, 5, 6, 7].filter(at => slots[at] != @running[at])
+  waiting = changed.filter(at => not offer.acknowledged.has(at))
+  if not offer.is_agreed {
+    expect not @has_clash(slots)
+    if waiting.is_empty() {
+      offer = Offer { ..offer, is_agreed: true, from: max(offer.from, @now + 2) }
     }
   }
+
+  expect numbers(@lines[0], "waiting_for") == waiting
+  for at in [0] + changed {
+    has_answered = at != 0 and not waiting.has(at)
+    phase = if offer.is_agreed { "agreed" } else if has_answered { "acked" } else { "offered" }
+    expect @lines[at].contains(" next={version} phase={phase} from={offer.from} ")
+  }
+
+  @offer = offer
 }
 
 // However much news it has missed, no radio transmits outside the running schedule.
 fn Hillside.expect_radios_in_their_slots(self) {
   for station, radio in @radios {
-    for slot in radio.on_air(@now) { expect @talks.running.slots[station].has(slot) }
+    for slot in radio.on_air(@now) { expect @running[station].has(slot) }
   }
 }
 
@@ -93,6 +208,12 @@ fn Hillside.are_linked(self, a: Int, b: Int) -> Bool {
 
 fn Hillside.are_near(self, a: Int, b: Int) -> Bool {
   @are_linked(a, b) or [0, 1, 2, 3, 4, 5, 6, 7].any(c => @are_linked(a, c) and @are_linked(c, b))
+}
+
+fn Hillside.has_clash(self, slots: Slots) -> Bool {
+  any a in 0..8 {
+    any b in 0..a { slots[a].any(slot => slots[b].has(slot)) and @are_near(a, b) }
+  }
 }
 
 fn Hillside.need(self, relay: Int) -> Int {
@@ -110,7 +231,7 @@ fn Hillside.need(self, relay: Int) -> Int {
 }
 
 fn Hillside.expect_true_lines(self) {
-  lines = status.lines(@talks)
+  lines = @lines
   for a in 1..=7 {
     expect numbers(lines[a], "need") == [@need(a)]
     for prefix in ["", "next_"] {
@@ -134,37 +255,52 @@ test "radios that miss news stay in their slots, and are told the truth" (
   steps: Steps,
 ) {
   set_time_limit(120s)
-  var hillside = Hillside { talks: Negotiation(Frame { slot_count }) }
-  for step in steps {
-    hillside.play(step)
-    hillside.expect_true_lines()
-  }
+  var hillside = Hillside(slot_count)
+  for step in steps { hillside.play(step) }
 
   // Once the reports stop, it takes two switches at most to come to rest with no clash.
   for _ in 0..2 {
     hillside.play(:all_acknowledge)
-    hillside.play(:frames_pass(2))
+    hillside.play(:frames_pass(4))
   }
 
-  hillside.expect_true_lines()
-  expect hillside.talks.next is none
-  expect field(status.lines(hillside.talks)[0], "clashing_stations") == "-"
+  expect hillside.offer is none
+  expect field(hillside.lines[0], "clashing_stations") == "-"
 }
 
 test "a radio that never hears of the agreement is off its old slot when another takes it" {
-  var hillside = Hillside { talks: Negotiation(Frame { slot_count: 2 }) }
+  var hillside = Hillside(2)
   for step in [
     Step.reports(1, 2, 0, 0),
     :all_acknowledge,
-    :frames_pass(2),
+    :frames_pass(4),
     :reports(2, 2, 0, 0),
     :all_acknowledge,
     :listens(2),
-    :frames_pass(2),
+    :frames_pass(4),
   ] {
     hillside.play(step)
   }
 
   expect hillside.radios[1].on_air(hillside.now) == [1]
   expect hillside.radios[2].on_air(hillside.now) == [0]
+}
+
+test "retiring the last station that's waited for leads to the switch, with notice" {
+  var hillside = Hillside(4)
+  for step in [
+    Step.reports(1, 1, 6, 6),
+    :reports(2, 1, 7, 7),
+    :listens(1),
+    :acknowledges(1, true),
+    :frames_pass(3),
+    :retires(2),
+    :frames_pass(1),
+  ] {
+    hillside.play(step)
+  }
+
+  expect hillside.running_version == 0
+  hillside.play(:frames_pass(1))
+  expect hillside.running[1..3] == [[0], []]
 }
