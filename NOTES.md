@@ -3,6 +3,7 @@
 ## Open questions about the spec
 - **What if a station dies while it owes an acknowledgment?** The spec lets nothing start without it, so the node waits for good. The operator can `RETIRE` it, which vouches that it's off the air and frees its slots without asking it. That's the one exception to rule 2.
 - **When is a schedule "issued"?** Here it's when it's offered, and again when it's agreed. A link that's reported later can make an agreed or running schedule clash. That schedule isn't taken back, since a radio might miss the news. The clash is shown at once, and the repair is offered as soon as no agreed switch is still to come.
+- **How small does a change have to be in a nearly full frame?** The spec asks both for a small change and for enough slots, and there they pull apart. The node puts slots and fair shares first, so one link can move most of the stations, and rule 5 isn't met. README.md says how far it goes. A limit on the stations moved would leave some of them shorter instead.
 
 ## Rules that must always hold
 1. I'm never offered a slot that a station within two reported hops of me would also have, and no schedule is agreed that has such a pair.

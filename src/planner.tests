@@ -1,3 +1,4 @@
+import random
 import ./examples { chain, network_of, report, schedule_of }
 import ./traffic
 
@@ -145,4 +146,87 @@ test "a station is short only if no slot is free, and silent only if each is a r
       expect not own.is_empty() or holders.any(holder => planned.slots[holder].size == 1)
     }
   }
+}
+
+// ## How many stations a new link moves
+
+// Twenty stations in a tree, and the same with one more link.
+fn before_and_after_link(seed: Int) -> (Network, Network) {
+  var rng = random.new(seed), network = Network {}
+  for station in 1..=20 {
+    hears: List<Station> = if rng.below(3) == 0 { [rng.below(station)] } else { [] }
+    network.reports[station] = report(1 + rng.below(2), rng.below(station), hears)
+  }
+
+  var linked = copy network
+  a = 1 + rng.below(20)
+  edit told = linked.reports.get(a) else panic("every station has reported")
+  told.hears.add(1 + (a + rng.below(19)) % 20)
+  (network, linked)
+}
+
+// The shortest frame that README.md calls roomy.
+fn roomy_size(network: Network) -> SlotCount {
+  (needs, rivals) = (traffic.needs(network), network.rivals())
+  totals = network.reports.map((at, _) => needs[at] + rivals[at].keys().sum(rival => needs[rival]))
+  totals.max() else 1
+}
+
+// The frame that the network's first plan just fills.
+fn full_size(network: Network) -> SlotCount {
+  last = plan(network, 1_024, Schedule {}).slots.flat_map(slots => slots.keys()).max() else 0
+  last + 1
+}
+
+fn meets_every_need(network: Network, schedule: Schedule) -> Bool {
+  needs = traffic.needs(network)
+  network.reports.all((station, _) => schedule.slots[station].size == needs[station])
+}
+
+test "in a frame that's only just roomy, a new link still moves two stations at most" (seed: u32) {
+  set_time_limit(120s)
+  (network, linked) = before_and_after_link(seed)
+  slot_count = roomy_size(linked)
+  running = plan(network, slot_count, Schedule {})
+  planned = plan(linked, slot_count, running)
+
+  expect meets_every_need(network, running) and meets_every_need(linked, planned)
+  expect running.changed_by(planned).size <= if running.has_clash(linked) { 2 } else { 0 }
+}
+
+test "in a tight frame, a link that makes no clash moves nobody, unless that ends a shortfall" (
+  seed: u32,
+  missing: SmallFrame,
+) {
+  set_time_limit(120s)
+  (network, linked) = before_and_after_link(seed)
+  slot_count = max(full_size(network) + 2 - missing, 1)
+  running = plan(network, slot_count, Schedule {})
+  planned = plan(linked, slot_count, running)
+
+  expect plan(linked, slot_count, planned) == planned
+  if running.has_clash(linked) { return }
+  expect planned == running
+    or (not meets_every_need(linked, running) and meets_every_need(linked, planned))
+}
+
+// Nothing limits the change in a full frame, so this records how large it is. README.md quotes it.
+test "in a full frame, most new links move two stations at most, and a few move many" {
+  set_time_limit(120s)
+  moved = List.filled_by(200, seed => {
+    (network, linked) = before_and_after_link(seed)
+    slot_count = full_size(network)
+    running = plan(network, slot_count, Schedule {})
+    running.changed_by(plan(linked, slot_count, running)).size
+  })
+
+  expect moved.count(count => count <= 2) == 169 and moved.max() == 9
+}
+
+test "in a full frame, a new link can move nearly everyone, to spare them a shortfall" {
+  (network, linked) = before_and_after_link(661)
+  slot_count = full_size(network)
+  running = plan(network, slot_count, Schedule {})
+  planned = plan(linked, slot_count, running)
+  expect running.changed_by(planned).size == 17 and meets_every_need(linked, planned)
 }
