@@ -52,6 +52,7 @@ pub type Negotiation {
   claim every method { keeps_acknowledgments(old self, self) }
   claim every method except [retire] { keeps_its_word(old self, self) }
   claim every method { issues_no_clash(old self, self) }
+  claim every method { (old self).is_stuck() or not @is_stuck() }
   claim every method except [report, retire, revise] { identical(@network, old @network) }
 
 pub Negotiation is store.Row
@@ -97,6 +98,13 @@ pub spec fn issues_no_clash(before: Negotiation, after: Negotiation) -> Bool {
       or (before.next is some(was)
         and was.version == next.version
         and (was.is_agreed or not is_clash_free(before.network, was.schedule)))
+  }
+}
+
+// An offer that waits for nobody, and yet isn't agreed, would never start.
+spec fn Negotiation.is_stuck(self) -> Bool {
+  @next is some(next) and not next.is_agreed and every station in 0..station_count {
+    @running.slots[station] == next.schedule.slots[station] or next.acknowledged.has(station)
   }
 }
 
@@ -222,6 +230,7 @@ pub fn Negotiation.advance(edit self, now: FrameNumber) {
 
 // Takes on the network, and makes, keeps, replaces or withdraws the offer to suit it.
 fn Negotiation.revise(edit self, take network: Network, now: FrameNumber) {
+  claim not @is_stuck()
   claim gives_notice(old self, self, now)
 
   if @next is some(next) and next.is_agreed {

@@ -14,6 +14,8 @@ fn assess(network: Network, schedule: Schedule) -> Assessment {
       == max(traffic.load(network, station, station_count) - schedule.slots[station].size, 0)
   }
 
+  claim identical(result.clashes, schedule.clashes(network))
+
   needs = traffic.needs(network)
   Assessment {
     schedule,

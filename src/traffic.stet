@@ -7,6 +7,8 @@ pub fn route(network: Network, source: Station) -> List<Station> {
   claim result.first() == if source == post { none } else { some(source) }
   claim every i in 1..result.size { network.next_hop(result[i - 1]) == result[i] }
   claim not result.has(post)
+  claim terminates
+  claim never panics
 
   // No relay is left out.
   claim if result.last() is some(last) and network.next_hop(last) is some(next) {
@@ -15,6 +17,9 @@ pub fn route(network: Network, source: Station) -> List<Station> {
 
   var senders = List<Station>(), sender = source
   while sender != post and not senders.has(sender) {
+    decreases station_count - senders.size
+
+    proof pigeonhole_in_range(senders + [sender], station => station, 0, station_count)
     senders.push(sender)
     sender = network.next_hop(sender) else break
   }
