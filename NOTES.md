@@ -6,9 +6,9 @@
 - **How small does a change have to be in a nearly full frame?** The spec asks both for a small change and for enough slots, and there they pull apart. The node puts slots and fair shares first, so one link can move most of the stations, and rule 5 isn't met. README.md says how far it goes. A limit on the stations moved would leave some of them shorter instead.
 
 ## Rules that must always hold
-1. I'm never offered a slot that a station within two reported hops of me would also have, and no schedule is agreed that has such a pair.
+1. I'm never offered a slot that's outside the frame, or that a station within two reported hops of me would also have, and no schedule is agreed that has such a pair.
 2. My slots never change until I've acknowledged that very schedule, and so has every other station that it changes.
-3. A switch never comes before the frame that I acknowledged, and once it's agreed it's never moved or called off.
+3. A switch never comes before the frame that I acknowledged, and once it's agreed it's never moved or called off. At least a whole frame passes between the agreement and the switch.
 4. I get a slot for each packet that I send or forward, or I'm told exactly how many I'm short.
 5. A new link moves few stations, and a report that calls for no change moves nobody.
 6. What the node has confirmed survives a crash or a power failure.
