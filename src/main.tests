@@ -92,6 +92,29 @@ test "a schedule starts at its frame, once both stations have acknowledged it" {
   })
 }
 
+test "a station that has acknowledged keeps its slots for as long as another stays silent" {
+  with_server(() => {
+    sign_in([1, 2])
+    _ = send(1, "REPORT send=4 to=0 hears=0")
+    _ = send(1, "ACK 1")
+    wait(20s)
+
+    // Station 1 is to give half of the frame to station 2, which says no more.
+    _ = send(2, "REPORT send=4 to=0 hears=0")
+    wait(each(0s, 1m))
+    var latest = send(1, "ACK 2")
+    for _ in 0..30 {
+      expect field(latest, "slots") == "0,1,2,3" and field(latest, "next_slots") == "2,3"
+      expect field(latest, "next") == "2" and field(latest, "phase") == "acked"
+
+      // From that frame on, the radio would have to stay off slots 0 and 1.
+      expect Clock.now() < Moment.from_ms(number(latest, "from") * 4_000)
+      wait(1s)
+      if news(1).last() is some(line) { latest = line }
+    }
+  })
+}
+
 test "a new link's clash is repaired by moving one station" {
   with_server(() => {
     start_two()
