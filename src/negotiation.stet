@@ -117,6 +117,16 @@ spec fn gives_notice(before: Negotiation, after: Negotiation, now: FrameNumber) 
   }
 }
 
+// From an offer's frame on, a radio that has acknowledged it stays off the slots that it's giving
+// up. So while the offer is open, that frame has to stay far enough away to hear more before it.
+spec fn Negotiation.keeps_radios_on_air(self, now: FrameNumber) -> Bool {
+  if @next is some(next) and not next.is_agreed and next.from <= now + 1 {
+    every station in next.acknowledged {
+      every slot in @running.slots[station] { next.schedule.slots[station].has(slot) }
+    }
+  }
+}
+
 pub fn Negotiation.new(frame: Frame) -> Negotiation { Negotiation { frame } }
 
 // The version that was acknowledged isn't the running one, or the one that's on its way.
@@ -145,6 +155,7 @@ pub fn Negotiation.acknowledge(edit self, station: Station, version: Int, now: F
     }
   }
 
+  claim if is_next { @keeps_radios_on_air(now) }
   claim if not is_next { identical(self, old self) }
 
   // The last acknowledgment that an offer needs makes it agreed.
@@ -213,6 +224,7 @@ pub fn Negotiation.is_due(self, now: FrameNumber) -> Bool {
 // Starts the agreed schedule once its frame has come, and makes the next offer if one is needed.
 pub fn Negotiation.advance(edit self, now: FrameNumber) {
   claim gives_notice(old self, self, now)
+  claim @keeps_radios_on_air(now)
   claim if old @next is some(was) and was.is_agreed and was.from <= now {
     @running == was.schedule and @running_version == was.version
   } else {

@@ -145,6 +145,7 @@ fn Hillside.judge(edit self) {
 
   @follow_offer()
   @expect_true_lines()
+  @expect_all_slots_usable()
 }
 
 // The node chooses what to offer, and when to replace an offer. The model says what follows.
@@ -196,6 +197,15 @@ fn Hillside.follow_offer(edit self) {
 fn Hillside.expect_radios_in_their_slots(self) {
   for station, radio in @radios {
     for slot in radio.on_air(@now) { expect @running[station].has(slot) }
+  }
+}
+
+// A radio that's up to date may use every slot that it's counted as having.
+fn Hillside.expect_all_slots_usable(self) {
+  for station in 1..=5 {
+    var radio = Radio { line: @lines[station] }
+    if @offer is some(offer) and offer.acknowledged.has(station) { radio.promised = offer.version }
+    expect radio.on_air(@now) == @running[station]
   }
 }
 
