@@ -9,7 +9,7 @@
 1. I'm never offered a slot that's outside the frame, or that a station within two reported hops of me would also have, and no schedule is agreed that has such a pair.
 2. My slots never change until I've acknowledged that very schedule, and so has every other station that it changes.
 3. A switch never comes before the frame that I acknowledged, and once it's agreed it's never moved or called off. At least a whole frame passes between the agreement and the switch.
-4. I get a slot for each packet that I send or forward, or I'm told exactly how many I'm short.
+4. I get a slot for each packet that I send or forward, or I'm told exactly how many I'm short. While I hear the node's news, waiting for another station's acknowledgment costs me no slot.
 5. A new link moves few stations, and a report that calls for no change moves nobody.
 6. What the node has confirmed survives a crash or a power failure.
 7. Nobody else can report or acknowledge in my name.
@@ -22,6 +22,7 @@
 - A full frame is shared in proportion to need. No station loses its only slot to a newcomer, but a clash with no room to move can leave one with none.
 - If small changes leave a shortfall, and planning from nothing leaves none, the larger change is offered.
 - An offer is for 4 frames ahead, and never expires. If the last acknowledgment is late, the switch is 2 frames after it.
+- An offer can't be put off while the node can't save. A radio that has acknowledged it then stays off the slots that it's giving up, and its status doesn't count them as short.
 - A report replaces an open offer only if that now clashes, no longer suits the needs, or waits for a station that needn't change. Everyone then has to acknowledge the new version.
 - A report never expires, and a retired station joins again by reporting.
 - If the node's clock is set back, a switch that has happened stays, an agreed one waits for its frame, and an open offer is made again for a nearer frame.

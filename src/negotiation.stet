@@ -173,6 +173,7 @@ pub fn Negotiation.acknowledge(edit self, station: Station, version: Int, now: F
   if next.is_agreed { return }
 
   next.acknowledged.add(station)
+  if next.must_be_put_off(@running, now) { next.from = now + agreement_notice }
   @next = next.agreed_if_complete(@running, now)
 }
 
@@ -218,10 +219,12 @@ spec fn is_same_for_others(before: Schedule, after: Schedule, station: Station) 
 // set back.
 pub fn Negotiation.is_due(self, now: FrameNumber) -> Bool {
   next = @next else return false
-  if next.is_agreed { next.from <= now } else { next.from > now + offer_notice }
+  if next.is_agreed { return next.from <= now }
+  next.from > now + offer_notice or next.must_be_put_off(@running, now)
 }
 
 // Starts the agreed schedule once its frame has come, and makes the next offer if one is needed.
+// While an offer is open, it keeps that offer's frame the right distance ahead.
 pub fn Negotiation.advance(edit self, now: FrameNumber) {
   claim gives_notice(old self, self, now)
   claim @keeps_radios_on_air(now)
@@ -232,6 +235,11 @@ pub fn Negotiation.advance(edit self, now: FrameNumber) {
   }
 
   if not @is_due(now) { return }
+  if edit @next is some(offer) and offer.must_be_put_off(@running, now) {
+    offer.from = now + agreement_notice
+    return
+  }
+
   if @next.take() is some(next) and next.is_agreed {
     @running = next.schedule
     @running_version = next.version
@@ -281,6 +289,14 @@ fn Negotiation.is_still_good(
 
 pub fn Proposal.waiting_for(self, running: Schedule) -> Set<Station> {
   running.changed_by(@schedule).difference(@acknowledged)
+}
+
+// Whether the offer is too late for its frame, and a station that has acknowledged it would stop
+// using a slot then. Other offers keep their frame, which saves a write and news in each frame.
+fn Proposal.must_be_put_off(self, running: Schedule, now: FrameNumber) -> Bool {
+  not @is_agreed
+    and @from < now + agreement_notice
+    and @acknowledged.any(station => not @schedule.slots[station].has_all(running.slots[station]))
 }
 
 // A late acknowledgment puts the switch off, so that the others have time to hear of it.

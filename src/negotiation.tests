@@ -43,6 +43,21 @@ test "an offer waits for the station that it changes, and a late answer puts the
   expect talks.offer().is_agreed and talks.offer().from == 502
 }
 
+test "a late offer is put off only for a station that has agreed to give up a slot" {
+  (demand, from) = each((0, 502), (2, 14))
+  var talks = two_apart()
+  talks.report(1, report(demand, 8), 10)
+  talks.report(2, report(2, 9), 10)
+  talks.acknowledge(1, 4, 10)
+  offer = talks.offer()
+  expect not talks.is_due(12)
+
+  talks.advance(500)
+  expect talks.offer() == Proposal { ..offer, from } and not talks.is_due(500)
+  talks.acknowledge(2, 4, 500)
+  expect talks.offer().is_agreed and talks.offer().from == 502
+}
+
 test "the last acknowledgment leaves a whole frame before the switch, whenever it comes" {
   (now, from) = each((0, 14), (12, 14), (13, 15), (14, 16), (15, 17))
   var talks = two_apart()

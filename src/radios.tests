@@ -178,9 +178,10 @@ fn Hillside.follow_offer(edit self) {
   waiting = changed.filter(at => not offer.acknowledged.has(at))
   if not offer.is_agreed {
     expect not @has_clash(slots)
-    if waiting.is_empty() {
-      offer = Offer { ..offer, is_agreed: true, from: max(offer.from, @now + 2) }
-    }
+    has_given_up_slots =
+      offer.acknowledged.any(at => @running[at].any(slot => not slots[at].has(slot)))
+    offer.is_agreed = waiting.is_empty()
+    if offer.is_agreed or has_given_up_slots { offer.from = max(offer.from, @now + 2) }
   }
 
   expect numbers(@lines[0], "waiting_for") == waiting

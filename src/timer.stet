@@ -1,4 +1,4 @@
-// Starts each agreed schedule when its frame comes.
+// Starts each agreed schedule when its frame comes, and puts off an offer that's late.
 import tasks
 import ./state { database }
 
@@ -14,13 +14,13 @@ pub fn run() {
   }
 }
 
-// Returns false if the change couldn't be saved. The radios switch on time even then, since they
-// know the frame.
+// Returns false if the change couldn't be saved. The radios make an agreed switch on time even
+// then, since they know the frame.
 fn advance_if_due() -> Bool {
   saved = database.state()
   if not saved.negotiation.is_due(saved.negotiation.frame.number_at(Clock.now())) { return true }
   state.change((talks, now) => talks.advance(now)) catch e {
-    Log.line("can't save a switch: {e}")
+    Log.line("can't start or put off a switch: {e}")
     return false
   }
 
