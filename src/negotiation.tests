@@ -109,6 +109,23 @@ test "an offer is withdrawn, or stops waiting for a station, when the link behin
   expect talks.offer().waiting_for(talks.running) == Set.of([3])
 }
 
+test "an offer doesn't give a station's only slot to a newcomer once the clash has gone" {
+  var talks = Negotiation(Frame { slot_count: 1 })
+  talks.report(2, report(1, 6), 0)
+  talks.report(3, report(1, 7), 0)
+  talks.settle()
+
+  // 3 gives way to 2, which leaves its slot free for 1. The offer also waits for 4, far away.
+  talks.report(2, report(1, 6, [7]), 10)
+  talks.report(1, report(1, 8, [3]), 10)
+  talks.report(4, report(1, 9), 10)
+  expect talks.offer().schedule == schedule_of([(1, [0]), (2, [0]), (4, [0])])
+  for station in [1, 3] { talks.acknowledge(station, talks.offer().version, 10) }
+
+  talks.report(2, report(1, 6), 10)
+  expect talks.offer().schedule == schedule_of([(2, [0]), (3, [0]), (4, [0])])
+}
+
 test "an agreement stands when a link is reported, and the repair follows it" {
   var talks = two_apart()
   talks.report(1, report(2, 8), 10)

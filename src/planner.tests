@@ -74,6 +74,12 @@ test "nobody loses its only slot to a newcomer" {
   expect plan(star, 2, running) == running
 }
 
+test "a station that gives way in a clash gets the last free slot before a newcomer does" {
+  newcomer = each(1, 4)
+  bridged = network_of([(2, report(1, 8)), (3, report(1, 9)), (newcomer, report(1, 0, [2, 3]))])
+  expect plan(bridged, 2, schedule_of([(2, [0]), (3, [0])])) == schedule_of([(2, [0]), (3, [1])])
+}
+
 // ## Generated networks
 
 type Near = Int where 0 <= it <= 9
