@@ -154,6 +154,29 @@ test "a station is short only if no slot is free, and silent only if each is a r
   }
 }
 
+type TinyFrame = Int where 1 <= it <= 3
+
+test "a station loses all of its slots only to others that were on the air" (
+  samples: List<Sample>,
+  on_air: List<(Near, Few)>,
+  slot_count: TinyFrame,
+) {
+  var network = Network {}, running = Schedule {}
+  network.apply(samples)
+  for (station, slot) in on_air { running.slots[station].add(slot % slot_count) }
+  planned = plan(network, slot_count, running)
+
+  (needs, rivals) = (traffic.needs(network), network.rivals())
+  for station, _ in network.reports {
+    if needs[station] == 0 or running.slots[station].is_empty() { continue }
+    if not planned.slots[station].is_empty() { continue }
+    earlier = rivals[station].filter(rival => not running.slots[rival].is_empty())
+    for slot in 0..slot_count {
+      expect earlier.any(rival => planned.slots[rival].keys() == [Slot(slot)])
+    }
+  }
+}
+
 // ## How many stations a new link moves
 
 // Twenty stations in a tree, and the same with one more link.

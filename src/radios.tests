@@ -178,6 +178,7 @@ fn Hillside.follow_offer(edit self) {
   waiting = changed.filter(at => not offer.acknowledged.has(at))
   if not offer.is_agreed {
     expect not @has_clash(slots)
+    @expect_nobody_displaced(slots)
     has_given_up_slots =
       offer.acknowledged.any(at => @running[at].any(slot => not slots[at].has(slot)))
     offer.is_agreed = waiting.is_empty()
@@ -224,6 +225,16 @@ fn Hillside.are_near(self, a: Int, b: Int) -> Bool {
 fn Hillside.has_clash(self, slots: Slots) -> Bool {
   any a in 0..8 {
     any b in 0..a { slots[a].any(slot => slots[b].has(slot)) and @are_near(a, b) }
+  }
+}
+
+// A station on the air is silenced only if each slot is the last of one near it that's on the air.
+fn Hillside.expect_nobody_displaced(self, slots: Slots) {
+  on_air = [1, 2, 3, 4, 5].filter(at => not @running[at].is_empty())
+  for station in on_air.filter(at => slots[at].is_empty() and @need(at) > 0) {
+    for slot in 0..@talks.frame.slot_count {
+      expect on_air.any(other => slots[other] == [slot] and @are_near(station, other))
+    }
   }
 }
 
