@@ -19,11 +19,11 @@
 - The post gets no slots. The negotiation is assumed to travel outside the scheduled slots.
 - A relay that hasn't reported gets no slots, and is shown as short of all that it's sent. Stations behind it, or on a loop, still get theirs.
 - Slots that a station no longer needs are taken back, which it has to acknowledge like any other change.
-- A full frame is shared in proportion to need. No station loses its only slot to a newcomer, but a clash with no room to move can leave one with none.
+- A full frame is shared in proportion to need. A station that's on the air keeps a slot before a newcomer gets one. A clash leaves it with none only if each slot is the last of another near it that's on the air.
 - If small changes leave a shortfall, and planning from nothing leaves none, the larger change is offered.
 - An offer is for 4 frames ahead, and never expires. If the last acknowledgment is late, the switch is 2 frames after it.
 - An offer can't be put off while the node can't save. A radio that has acknowledged it then stays off the slots that it's giving up, and its status doesn't count them as short.
-- A report replaces an open offer only if that now clashes, no longer suits the needs, or waits for a station that needn't change. Everyone then has to acknowledge the new version.
+- A report replaces an open offer only if that now clashes, no longer suits the needs or shares the frame as above, or waits for a station that needn't change. Everyone then has to acknowledge the new version.
 - A report never expires, and a retired station joins again by reporting.
 - If the node's clock is set back, a switch that has happened stays, an agreed one waits for its frame, and an open offer is made again for a nearer frame.
 - A caller has 30 seconds to say HELLO, and may then stay silent for as long as it likes.

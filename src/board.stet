@@ -8,6 +8,7 @@ pub type Board {
   pub readonly rivals: List<List<Station>>,
   pub readonly wants: List<Size>,
   pub readonly schedule: Schedule = Schedule {},
+  pub on_air: Set<Station> = Set(),  // Those with a slot in use. The rest are newcomers.
 
   // For each station and slot, how many of the station and its rivals have that slot.
   users: List<List<Size>>,
@@ -63,8 +64,11 @@ pub fn Board.short_stations(self) -> List<Station> {
 }
 
 // The part of what it wants that a station would have with `count` slots. The numbers are small
-// enough that two of these compare as the exact fractions would.
-pub fn Board.share(self, station: Station, count: Int) -> F64 { F64(count) / F64(@wants[station]) }
+// enough that two of these compare as the exact fractions would. Going off the air counts as less
+// than nothing, so that a station's last slot comes before a newcomer's first.
+pub fn Board.share(self, station: Station, count: Int) -> F64 {
+  if count == 0 and @on_air.has(station) { -1.0 } else { F64(count) / F64(@wants[station]) }
+}
 
 pub fn Board.is_free(self, station: Station, slot: Slot) -> Bool { @users[station][slot] == 0 }
 

@@ -284,7 +284,7 @@ fn Negotiation.is_still_good(
 
   changed_by_new_offer.has_all(offer.waiting_for(@running))
     and not offer.schedule.has_clash(network)
-    and planner.plan(network, @frame.slot_count, offer.schedule) == offer.schedule
+    and not planner.can_improve(network, @frame.slot_count, @running, offer.schedule)
 }
 
 pub fn Proposal.waiting_for(self, running: Schedule) -> Set<Station> {

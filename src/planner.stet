@@ -11,16 +11,42 @@ pub fn plan(network: Network, slot_count: SlotCount, running: Schedule) -> Sched
   claim fits_frame(result, slot_count)
   claim is_clash_free(network, result)
 
-  empty = Board(network, slot_count)
-  var planned = adjust(empty, running)
-  if not planned.short_stations().is_empty() {
-    // Starting over moves many stations, so it's only worth it if that ends every shortfall.
-    afresh = adjust(empty, Schedule {})
-    if afresh.short_stations().is_empty() { planned = afresh }
-  }
+  planned = improve(network, slot_count, running, running.on_air())
+  if planned.has_clash(network) { panic("the planner left a clash") }
+  planned
+}
 
-  if planned.schedule.has_clash(network) { panic("the planner left a clash") }
-  planned.schedule
+// Whether planning from the offer would change it. A station that only has slots in the offer is
+// still a newcomer.
+pub fn can_improve(
+  network: Network,
+  slot_count: SlotCount,
+  running: Schedule,
+  offer: Schedule,
+) -> Bool {
+  proved require fits_frame(offer, slot_count)
+
+  improve(network, slot_count, offer, running.on_air()) != offer
+}
+
+fn improve(
+  network: Network,
+  slot_count: SlotCount,
+  start: Schedule,
+  on_air: Set<Station>,
+) -> Schedule {
+  proved require fits_frame(start, slot_count)
+  claim fits_frame(result, slot_count)
+
+  empty = Board(network, slot_count)
+  var board = copy empty
+  board.on_air = on_air
+  adjusted = adjust(board, start)
+  if adjusted.short_stations().is_empty() { return adjusted.schedule }
+
+  // Starting over moves many stations, so it's only worth it if that ends every shortfall.
+  afresh = adjust(empty, Schedule {})
+  if afresh.short_stations().is_empty() { afresh.schedule } else { adjusted.schedule }
 }
 
 fn adjust(take board: Board, running: Schedule) -> Board {

@@ -113,6 +113,7 @@ test "a plan stays in the frame, gives nobody too much, and is at rest" (
   }
 
   expect plan(network, slot_count, planned) == planned
+  expect not can_improve(network, slot_count, running, planned)
 }
 
 test "with room in the frame, every need is met, and a new link moves two stations at most" (

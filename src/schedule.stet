@@ -86,3 +86,6 @@ pub fn Schedule.changed_by(self, next: Schedule) -> Set<Station> {
 
   changed
 }
+
+// Returns the stations that have a slot.
+pub fn Schedule.on_air(self) -> Set<Station> { Schedule {}.changed_by(self) }
