@@ -53,6 +53,7 @@ pub type Negotiation {
   claim every method except [retire] { keeps_its_word(old self, self) }
   claim every method { issues_no_clash(old self, self) }
   claim every method { (old self).is_stuck() or not @is_stuck() }
+  claim every method { (old self).ignores_clash() or not @ignores_clash() }
   claim every method except [report, retire, revise] { identical(@network, old @network) }
 
 pub Negotiation is store.Row
@@ -106,6 +107,11 @@ spec fn Negotiation.is_stuck(self) -> Bool {
   @next is some(next) and not next.is_agreed and every station in 0..station_count {
     @running.slots[station] == next.schedule.slots[station] or next.acknowledged.has(station)
   }
+}
+
+// A clash in the running schedule, with nothing on its way, would last for good.
+spec fn Negotiation.ignores_clash(self) -> Bool {
+  @next is none and not is_clash_free(@network, @running)
 }
 
 // When an offer becomes agreed, a whole frame is still to pass before its switch, in which the
@@ -251,6 +257,7 @@ pub fn Negotiation.advance(edit self, now: FrameNumber) {
 // Takes on the network, and makes, keeps, replaces or withdraws the offer to suit it.
 fn Negotiation.revise(edit self, take network: Network, now: FrameNumber) {
   claim not @is_stuck()
+  claim not @ignores_clash()
   claim gives_notice(old self, self, now)
 
   if @next is some(next) and next.is_agreed {
