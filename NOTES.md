@@ -1,8 +1,11 @@
 # Notes
 
 ## Open questions about the spec
-- **What if a station dies while it owes an acknowledgment?** The spec lets nothing start without it, so the node waits for good. The operator can `RETIRE` it, which vouches that it's off the air and frees its slots without asking it. That's the one exception to rule 2.
-- **When is a schedule "issued"?** Here it's when it's offered, and again when it's agreed. A link that's reported later can make an agreed or running schedule clash. That schedule isn't taken back, since a radio might miss the news. The clash is shown at once, and the repair is offered as soon as no agreed switch is still to come.
+- **What if a station dies while it owes an acknowledgment?** There's one offer for the whole network, and the node waits for it for good, so one silent station holds up every repair. That's likeliest when a relay dies and its stations choose another: the offer takes back the dead relay's spare slots, so the new relay stays short, however empty the frame is. The operator can `RETIRE` it, which vouches that it's off the air and frees its slots without asking it. That's the one exception to rule 2. The node could instead give up after some frames, and plan around the silent station's slots.
+- **Should a repair go ahead of other changes?** A new need anywhere replaces the open offer, and everyone has to acknowledge again. So a station whose `send` changes faster than the others can answer keeps a distant clash from being repaired. The node could instead hold new needs back until the repair is agreed.
+- **Should there be a way out of a switch that was agreed by a wrong clock?** If the node's clock is a year fast when an offer is agreed, and is then put right, nothing else is offered for a year. Neither `RETIRE` nor a restart helps, only starting with no data. A command to call the switch off would break rule 3.
+- **Should one station's demand be limited?** Reports are believed. In a frame of 64, one that asks for 1,024 slots leaves three neighbors that need 4 with one each. An equal share would protect them, but not a busy relay.
+- **When is a schedule "issued"?** Here it's when it's offered, and again when it's agreed. A link that's reported later can make an agreed or running schedule clash. That schedule isn't taken back, since a radio might miss the news. A clash in the running schedule is shown at once. Until its switch, one in an agreed schedule shows only in the `next_clash` of the stations that it changes, and not in the post's status. The repair is offered as soon as no agreed switch is still to come.
 - **How small does a change have to be in a nearly full frame?** The spec asks both for a small change and for enough slots, and there they pull apart. The node puts slots and fair shares first, so one link can move most of the stations, and rule 5 isn't met. README.md says how far it goes. A limit on the stations moved would leave some of them shorter instead.
 
 ## Rules that must always hold
