@@ -1,19 +1,15 @@
 # Notes
 
 ## Open questions about the spec
-- **What if a station dies while it owes an acknowledgment?** There's one offer for the whole network, and the node waits for it for good, so one silent station holds up every repair. That's likeliest when a relay dies and its stations choose another: the offer takes back the dead relay's spare slots, so the new relay stays short, however empty the frame is. The operator can `RETIRE` it, which vouches that it's off the air and frees its slots without asking it. That's the one exception to rule 2. The node could instead give up after some frames, and plan around the silent station's slots.
+- **What if a station dies while it owes an acknowledgment?** There's one offer for the whole network, and the node waits for it for good, so one silent station holds up every repair. That's likeliest when a relay dies and its stations choose another: the offer takes back the dead relay's spare slots, so the new relay stays short, however empty the frame is. The operator can `RETIRE` it, which vouches that it's off the air and frees its slots without asking it. The node could instead give up after some frames, and plan around the silent station's slots.
 - **Should a repair go ahead of other changes?** A new need anywhere replaces the open offer, and everyone has to acknowledge again. So a station whose `send` changes faster than the others can answer keeps a distant clash from being repaired. The node could instead hold new needs back until the repair is agreed.
-- **Should there be a way out of a switch that was agreed by a wrong clock?** If the node's clock is a year fast when an offer is agreed, and is then put right, nothing else is offered for a year. Neither `RETIRE` nor a restart helps, only starting with no data. A command to call the switch off would break rule 3.
-- **Should one station's demand be limited?** Reports are believed. In a frame of 64, one that asks for 1,024 slots leaves three neighbors that need 4 with one each. An equal share would protect them, but not a busy relay.
-- **When is a schedule "issued"?** Here it's when it's offered, and again when it's agreed. A link that's reported later can make an agreed or running schedule clash. That schedule isn't taken back, since a radio might miss the news. A clash in the running schedule is shown at once. Until its switch, one in an agreed schedule shows only in the `next_clash` of the stations that it changes, and not in the post's status. The repair is offered as soon as no agreed switch is still to come.
-- **How small does a change have to be in a nearly full frame?** The spec asks both for a small change and for enough slots, and there they pull apart. The node puts slots and fair shares first, so one link can move most of the stations, and rule 5 isn't met. README.md says how far it goes. A limit on the stations moved would leave some of them shorter instead.
 
 ## Rules that must always hold
 1. I'm never offered a slot that's outside the frame, or that a station within two reported hops of me would also have, and no schedule is agreed that has such a pair.
-2. My slots never change until I've acknowledged that very schedule, and so has every other station that it changes.
+2. My slots never change until I've acknowledged that very schedule, and so has every other station that it changes. `RETIRE` is the one exception.
 3. A switch never comes before the frame that I acknowledged, and once it's agreed it's never moved or called off. At least a whole frame passes between the agreement and the switch.
 4. I get a slot for each packet that I send or forward, or I'm told exactly how many I'm short. While I hear the node's news, waiting for another station's acknowledgment costs me no slot.
-5. A new link moves few stations, and a report that calls for no change moves nobody.
+5. In a roomy frame, as README.md defines it, a new link moves two stations at most. In a tighter one, slots and fair shares come first, and it can move any number. A report that calls for no change moves nobody.
 6. What the node has confirmed survives a crash or a power failure.
 7. Nobody else can report or acknowledge in my name.
 
@@ -22,11 +18,12 @@
 - The post gets no slots. The negotiation is assumed to travel outside the scheduled slots.
 - A relay that hasn't reported gets no slots, and is shown as short of all that it's sent. Stations behind it, or on a loop, still get theirs.
 - Slots that a station no longer needs are taken back, which it has to acknowledge like any other change.
-- A full frame is shared in proportion to need. A station that's on the air keeps a slot before a newcomer gets one. A clash leaves it with none only if each slot is the last of another near it that's on the air.
+- Reports are believed, however much they ask for, and a full frame is shared in proportion to need. A station that's on the air keeps a slot before a newcomer gets one. A clash leaves it with none only if each slot is the last of another near it that's on the air.
 - If small changes leave a shortfall, and planning from nothing leaves none, the larger change is offered.
 - An offer is for 4 frames ahead, and never expires. If the last acknowledgment is late, the switch is 2 frames after it.
 - An offer can't be put off while the node can't save. A radio that has acknowledged it then stays off the slots that it's giving up, and its status doesn't count them as short.
 - A report replaces an open offer only if that now clashes, no longer suits the needs or shares the frame as above, or waits for a station that needn't change. Everyone then has to acknowledge the new version.
+- A schedule is "issued" when it's offered and when it's agreed. A link that's reported later can make it clash, and it isn't taken back. Until its switch, that shows only in the `next_clash` of the stations that it changes. The repair is offered after the switch.
 - A report never expires, and a retired station joins again by reporting.
 - If the node's clock is set back, a switch that has happened stays, an agreed one waits for its frame, and an open offer is made again for a nearer frame.
 - A caller has 30 seconds to say HELLO, and may then stay silent for as long as it likes.
