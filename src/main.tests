@@ -306,6 +306,72 @@ test "a token's name has to be a station's number, and two stations can't share 
   })
 }
 
+// ## One station can't hold up the others
+
+// Starts the node again with a frame of this many slots, which lasts about 10 seconds.
+fn with_frame(slot_count: Int, scenario: fn()) {
+  with_server(() => {
+    slot_ms = 10_000 / slot_count
+    start(["--listen", "127.0.0.1:8090", "--slots", "{slot_count}", "--slot-ms", "{slot_ms}"])
+    sign_in([0, 1, 2, 3, 4, 5])
+    scenario()
+  })
+}
+
+// Lets some frames pass, in which these stations acknowledge whatever they're offered.
+fn pass_frames(count: Int, answering: [Int]) {
+  end = Clock.now() + 10s * count
+  while Clock.now() < end {
+    for station in answering {
+      line = status(station)
+      if field(line, "phase") == "offered" { _ = send(station, "ACK {field(line, "next")}") }
+    }
+
+    wait(min(5s, end - Clock.now()))
+  }
+}
+
+// Stations 1, 2 and so on report in turn, and each one's offer is switched before the next.
+fn set_up(reports: [Str]) {
+  for index, text in reports {
+    _ = send(index + 1, "REPORT {text}")
+    pass_frames(5, answering: List.filled_by(index + 1, at => at + 1))
+  }
+}
+
+fn slots_of(stations: [Int]) -> List<Text> {
+  stations.map(station => field(status(station), "slots"))
+}
+
+// Two branches, and then a link between their tips. Now 3 clashes with 2, and 4 with 1.
+fn set_up_fork() {
+  set_up([
+    "send=1 to=0 hears=0",
+    "send=1 to=0 hears=0",
+    "send=1 to=1 hears=1",
+    "send=1 to=2 hears=2",
+    "send=1 to=0 hears=0",
+  ])
+  expect slots_of([1, 2, 3, 4, 5]) == ["0,2", "1,3", "1", "0", "4"]
+  _ = send(3, "REPORT send=1 to=1 hears=1,4")
+  expect status(0).contains(" clashing_stations=1,2,3,4 next=6 ")
+  expect field(status(0), "waiting_for") == "3,4"
+}
+
+test "a repair is agreed while another station's demand keeps changing" {
+  with_frame(16, () => {
+    set_up_fork()
+    replies = [2, 1, 2].map(demand => send(5, "REPORT send={demand} to=0 hears=0"))
+    expect field(send(3, "ACK 6"), "phase") == "acked"
+    expect field(send(4, "ACK 6"), "phase") == "agreed"
+    expect replies[2] == "OK station=5 need=2 route=ok slots=4 short=1 clash=-"
+
+    pass_frames(4, answering: [])
+    expect status(0).starts_with("OK running=6 short_stations=5 clashing_stations=- next=7 ")
+    expect status(5).ends_with(" next_slots=4,5 next_short=0 next_clash=-")
+  })
+}
+
 // ## Races and faults
 
 test "stations that report at once get one offer, and agree to it at once" {
