@@ -143,6 +143,15 @@ pub fn Negotiation.report(edit self, station: Station, report: Report, now: Fram
   claim keeps_other_reports(old @network, @network, station)
   claim gives_notice(old self, self, now)
 
+  // A repair is only ever set back by news of a link or a route.
+  claim if old @next is some(was) and not is_clash_free(old @network, old @running) {
+    if (old @network).reports.get(station) is some(earlier)
+      and earlier.next_hop == report.next_hop
+      and earlier.hears == report.hears {
+      @next == was
+    }
+  }
+
   if @network.reports.get(station) == report { return }
   var network = copy @network
   network.reports[station] = report

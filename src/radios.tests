@@ -13,6 +13,7 @@ type SmallFrame = Int where 2 <= it <= 10
 
 type Step =
   | reports(station: Member, demand: Few, next_hop: Peer, hears: Peer)
+  | changes_demand(station: Member, demand: Few)
   | listens(station: Member)
   | acknowledges(station: Member, does_arrive: Bool)
   | all_acknowledge  // Each hears the offer and answers, and then hears no more.
@@ -79,6 +80,12 @@ fn Hillside.play(edit self, step: Step) {
       @told[station] = Told { demand, next_hop, hears }
       @talks.report(station, report(demand, next_hop, [hears]), @now)
       @judge()
+    }
+    :changes_demand(station, demand) => {
+      Told { next_hop, hears, .. } = @told.get(station) else return
+      repair = if @has_clash(@running) { @offer } else { none }
+      @play(:reports(station, demand, Peer(next_hop), Peer(hears)))
+      if repair is not none { expect @offer == repair }
     }
     :post_hears(hears) => {
       @told[0] = Told { demand: 0, next_hop: 0, hears }
@@ -272,6 +279,17 @@ fn Hillside.expect_true_lines(self) {
   }
 }
 
+// Once the reports stop, it takes two switches at most to come to rest with no clash.
+fn Hillside.come_to_rest(edit self) {
+  for _ in 0..2 {
+    @play(:all_acknowledge)
+    @play(:frames_pass(4))
+  }
+
+  expect @offer is none
+  expect field(@lines[0], "clashing_stations") == "-"
+}
+
 test "radios that miss news stay in their slots, and are told the truth" (
   slot_count: SmallFrame,
   steps: Steps,
@@ -279,15 +297,24 @@ test "radios that miss news stay in their slots, and are told the truth" (
   set_time_limit(120s)
   var hillside = Hillside(slot_count)
   for step in steps { hillside.play(step) }
+  hillside.come_to_rest()
+}
 
-  // Once the reports stop, it takes two switches at most to come to rest with no clash.
-  for _ in 0..2 {
-    hillside.play(:all_acknowledge)
-    hillside.play(:frames_pass(4))
-  }
+// Drawn steps seldom put a whole network on the air, so this starts with one, and adds a link.
+test "a working network that gains a link is repaired, whatever happens meanwhile" (
+  slot_count: SmallFrame,
+  next_hops: [Peer; 5],
+  link: (Member, Member),
+  steps: Steps,
+) {
+  set_time_limit(120s)
+  var hillside = Hillside(slot_count)
+  for at, next_hop in next_hops { hillside.play(:reports(at + 1, 1, next_hop, next_hop)) }
+  hillside.come_to_rest()
 
-  expect hillside.offer is none
-  expect field(hillside.lines[0], "clashing_stations") == "-"
+  hillside.play(:reports(link.0, 1, next_hops[link.0 - 1], link.1))
+  for step in steps { hillside.play(step) }
+  hillside.come_to_rest()
 }
 
 test "a radio that never hears of the agreement is off its old slot when another takes it" {
