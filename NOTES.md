@@ -2,7 +2,6 @@
 
 ## Open questions about the spec
 - **What if a station dies while it owes an acknowledgment?** There's one offer for the whole network, and the node waits for it for good, so one silent station holds up every repair. That's likeliest when a relay dies and its stations choose another: the offer takes back the dead relay's spare slots, so the new relay stays short, however empty the frame is. The operator can `RETIRE` it, which vouches that it's off the air and frees its slots without asking it. The node could instead give up after some frames, and plan around the silent station's slots.
-- **Should a repair go ahead of other changes?** A new need anywhere replaces the open offer, and everyone has to acknowledge again. So a station whose `send` changes faster than the others can answer keeps a distant clash from being repaired. The node could instead hold new needs back until the repair is agreed.
 
 ## Rules that must always hold
 1. I'm never offered a slot that's outside the frame, or that a station within two reported hops of me would also have, and no schedule is agreed that has such a pair.
@@ -23,6 +22,7 @@
 - An offer is for 4 frames ahead, and never expires. If the last acknowledgment is late, the switch is 2 frames after it.
 - An offer can't be put off while the node can't save. A radio that has acknowledged it then stays off the slots that it's giving up, and its status doesn't count them as short.
 - A report replaces an open offer only if that now clashes, no longer suits the needs or shares the frame as above, or waits for a station that needn't change. Everyone then has to acknowledge the new version.
+- While the running schedule has a clash, a report that changes only `send` never replaces the open offer. Its slots are offered after the switch, or sooner if something else makes the node plan again.
 - A schedule is "issued" when it's offered and when it's agreed. A link that's reported later can make it clash, and it isn't taken back. Until its switch, that shows only in the `next_clash` of the stations that it changes. The repair is offered after the switch.
 - A report never expires, and a retired station joins again by reporting.
 - If the node's clock is set back, a switch that has happened stays, an agreed one waits for its frame, and an open offer is made again for a nearer frame.

@@ -146,8 +146,8 @@ pub fn Negotiation.report(edit self, station: Station, report: Report, now: Fram
   // A repair is only ever set back by news of a link or a route.
   claim if old @next is some(was) and not is_clash_free(old @network, old @running) {
     if (old @network).reports.get(station) is some(earlier)
-      and earlier.next_hop == report.next_hop
-      and earlier.hears == report.hears {
+        and earlier.next_hop == report.next_hop
+        and earlier.hears == report.hears {
       @next == was
     }
   }
@@ -155,7 +155,15 @@ pub fn Negotiation.report(edit self, station: Station, report: Report, now: Fram
   if @network.reports.get(station) == report { return }
   var network = copy @network
   network.reports[station] = report
-  @revise(network, now)
+
+  // A new demand waits for the switch, or one that kept changing could put a repair off for good.
+  if @next is not none
+      and @network.has_same_links(station, report)
+      and @running.has_clash(network) {
+    @network = network
+  } else {
+    @revise(network, now)
+  }
 }
 
 // It's harmless to repeat this, as a station will if the reply is lost.

@@ -96,6 +96,17 @@ test "an offer outlasts a harmless link, but not one that makes it clash" {
     == Proposal { version: 5, schedule: schedule_of([(1, [0, 2]), (2, [1, 3])]), from: 15 }
 }
 
+test "a repair keeps its acknowledgments when only a demand changes, and not when a link does" {
+  (told, version) = each((report(2, 9), 4), (report(0, 9), 4), (report(2, 9, [7]), 5))
+  var talks = two_apart()
+  talks.report(1, report(1, 8, [9]), 10)
+  talks.report(3, report(1, 6), 10)
+  talks.acknowledge(3, 4, 10)
+  talks.report(2, told, 11)
+  expect talks.offer().version == version and talks.offer().acknowledged.has(3) == (version == 4)
+  expect talks.network.reports.get(2) == told
+}
+
 test "an offer is withdrawn, or stops waiting for a station, when the link behind it goes" {
   var talks = two_apart()
   talks.report(1, report(1, 8, [9]), 10)

@@ -17,6 +17,13 @@ pub fn Network.demand(self, station: Station) -> Demand { @reports.get(station)?
 
 pub fn Network.next_hop(self, station: Station) -> Station? { @reports.get(station)?.next_hop }
 
+// Whether the report differs from the station's last one in its demand at most.
+pub fn Network.has_same_links(self, station: Station, report: Report) -> Bool {
+  @reports.get(station) is some(last)
+    and last.next_hop == report.next_hop
+    and last.hears == report.hears
+}
+
 // Returns the stations that have reported or been named as a relay, in order, without the post.
 pub fn Network.known_stations(self) -> List<Station> {
   named = @reports.keys() + @reports.map((_, report) => report.next_hop)

@@ -66,6 +66,7 @@ type Hillside {
   running_version: Int = 0,
   offer: Offer? = none,
   newest_version: Int = 0,
+  left_out: Set<Int> = Set(),  // These needed nothing when this repair was planned.
 }
 
 fn Hillside.new(slot_count: SmallFrame) -> Hillside {
@@ -77,15 +78,20 @@ fn Hillside.play(edit self, step: Step) {
   match step {
     :reports(station, demand, next_hop, hears) => {
       if station == next_hop or station == hears { return }
+      is_same = @told.get(station) is some(was) and was.next_hop == next_hop and was.hears == hears
+      repair = if is_same and @has_clash(@running) { @offer } else { none }
+      if repair is not none {
+        @left_out.extend([1, 2, 3, 4, 5].filter(at => @need(at) == 0))
+      }
+
       @told[station] = Told { demand, next_hop, hears }
       @talks.report(station, report(demand, next_hop, [hears]), @now)
       @judge()
+      if repair is not none { expect @offer == repair }
     }
     :changes_demand(station, demand) => {
       Told { next_hop, hears, .. } = @told.get(station) else return
-      repair = if @has_clash(@running) { @offer } else { none }
       @play(:reports(station, demand, Peer(next_hop), Peer(hears)))
-      if repair is not none { expect @offer == repair }
     }
     :post_hears(hears) => {
       @told[0] = Told { demand: 0, next_hop: 0, hears }
@@ -176,6 +182,7 @@ fn Hillside.follow_offer(edit self) {
   } else {
     expect version > @newest_version and slots != @running
     @newest_version = version
+    @left_out.clear()
   }
 
   expect slots == offer.slots
@@ -238,7 +245,9 @@ fn Hillside.has_clash(self, slots: Slots) -> Bool {
 // A station on the air is silenced only if each slot is the last of one near it that's on the air.
 fn Hillside.expect_nobody_displaced(self, slots: Slots) {
   on_air = [1, 2, 3, 4, 5].filter(at => not @running[at].is_empty())
-  for station in on_air.filter(at => slots[at].is_empty() and @need(at) > 0) {
+  for station in on_air.filter(
+    at => slots[at].is_empty() and @need(at) > 0 and not @left_out.has(at)
+  ) {
     for slot in 0..@talks.frame.slot_count {
       expect on_air.any(other => slots[other] == [slot] and @are_near(station, other))
     }

@@ -24,6 +24,18 @@ test "a relay that hasn't reported is short of all that it's sent" {
   expect lines(talks)[2].starts_with("station=2 need=3 route=broken ")
 }
 
+test "a demand that waits for a repair shows at once as a shortfall" {
+  var talks = Negotiation(Frame {})
+  talks.report(1, report(1, 8), 0)
+  talks.report(2, report(1, 9), 0)
+  for station in [1, 2] { talks.acknowledge(station, 2, 0) }
+  talks.advance(4)
+  talks.report(1, report(1, 8, [9]), 4)
+  talks.report(2, report(3, 9), 4)
+  expect lines(talks)[2]
+    == "station=2 need=3 route=broken slots=0 short=2 clash=0 next=3 phase=offered from=8 next_slots=1 next_short=2 next_clash=-"
+}
+
 test "a clash in an agreed or running schedule is shown to both sides" {
   var talks = Negotiation(Frame {})
   talks.report(1, report(1, 8), 0)
