@@ -8,7 +8,8 @@ pub type Board {
   pub readonly rivals: List<List<Station>>,
   pub readonly wants: List<Size>,
   pub readonly schedule: Schedule = Schedule {},
-  pub on_air: Set<Station> = Set(),  // Those with a slot in use. The rest are newcomers.
+  pub on_air: Set<Station> = Set(),          // Those with a slot in use. The rest are newcomers.
+  pub readonly fixed: Set<Station> = Set(),  // Those whose slots can't be changed.
 
   // For each station and slot, how many of the station and its rivals have that slot.
   users: List<List<Size>>,
@@ -29,6 +30,12 @@ pub fn Board.new(network: Network, slot_count: SlotCount) -> Board {
     users: List.filled(station_count, List.filled(slot_count, Size(0))),
     free_counts: List.filled(station_count, Size(slot_count)),
   }
+}
+
+// A fixed station wants just the slots that it has, so it's never short, and has none to spare.
+pub fn Board.fix(edit self, station: Station, held: Size) {
+  @fixed.add(station)
+  @wants[station] = held
 }
 
 pub fn Board.give(edit self, station: Station, slot: Slot) {

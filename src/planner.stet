@@ -5,14 +5,22 @@ import ./network { Network, Station, station_count }
 import ./schedule { fits_frame, is_clash_free, Schedule, Slot, SlotCount }
 
 // Planning again from the result, for the same network, changes nothing. The negotiation relies on
-// that to come to rest.
-pub fn plan(network: Network, slot_count: SlotCount, running: Schedule) -> Schedule {
+// that to come to rest. The `fixed` stations keep their slots, so they mustn't clash with each
+// other.
+pub fn plan(
+  network: Network,
+  slot_count: SlotCount,
+  running: Schedule,
+  fixed: Set<Station> = Set(),
+) -> Schedule {
   proved require fits_frame(running, slot_count)
   claim fits_frame(result, slot_count)
   claim is_clash_free(network, result)
+  claim every station in fixed { result.slots[station] == running.slots[station] }
 
-  planned = improve(network, slot_count, running, running.on_air())
+  planned = improve(network, slot_count, running, running.on_air(), fixed)
   if planned.has_clash(network) { panic("the planner left a clash") }
+  if running.changed_by(planned).has_any(fixed) { panic("the planner moved a fixed station") }
   planned
 }
 
@@ -23,10 +31,11 @@ pub fn can_improve(
   slot_count: SlotCount,
   running: Schedule,
   offer: Schedule,
+  fixed: Set<Station> = Set(),
 ) -> Bool {
   proved require fits_frame(offer, slot_count)
 
-  improve(network, slot_count, offer, running.on_air()) != offer
+  improve(network, slot_count, offer, running.on_air(), fixed) != offer
 }
 
 fn improve(
@@ -34,18 +43,20 @@ fn improve(
   slot_count: SlotCount,
   start: Schedule,
   on_air: Set<Station>,
+  fixed: Set<Station>,
 ) -> Schedule {
   proved require fits_frame(start, slot_count)
   claim fits_frame(result, slot_count)
 
-  empty = Board(network, slot_count)
+  var empty = Board(network, slot_count)
+  for station in fixed { empty.fix(station, start.slots[station].size) }
   var board = copy empty
   board.on_air = on_air
   adjusted = adjust(board, start)
   if adjusted.short_stations().is_empty() { return adjusted.schedule }
 
   // Starting over moves many stations, so it's only worth it if that ends every shortfall.
-  afresh = adjust(empty, Schedule {})
+  afresh = adjust(empty, start.only(fixed))
   if afresh.short_stations().is_empty() { afresh.schedule } else { adjusted.schedule }
 }
 
@@ -90,7 +101,7 @@ fn next_to_yield(board: Board, running: Schedule) -> Station? {
   var candidates = List<(Bool, Bool, Int, Station)>()
   for station in 0..station_count {
     slots = clashing_slots(board, station)
-    if slots.is_empty() { continue }
+    if slots.is_empty() or board.fixed.has(station) { continue }
     has_room = board.free_counts[station] >= slots.size
     clashes = slots.sum(slot => board.clash_count(station, slot))
     candidates.push((has_room, is_changed(board, running, station), clashes, station))
@@ -165,8 +176,10 @@ fn cheapest_used_slot(board: Board, running: Schedule, station: Station) -> Slot
     if board.held(rival) == 0 { continue }
     share_left = board.share(rival, board.held(rival) - 1)
     is_newly_changed = not is_changed(board, running, rival)
+    is_fixed = board.fixed.has(rival)
     for slot in board.schedule.slots[rival] {
       edit cost = costs[slot]
+      if is_fixed { cost.is_possible = false }
       if is_newly_changed { cost.newly_changed += 1 }
       if board.free_counts[rival] > 0 { continue }
       cost.losers += 1

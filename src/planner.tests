@@ -80,6 +80,36 @@ test "a station that gives way in a clash gets the last free slot before a newco
   expect plan(bridged, 2, schedule_of([(2, [0]), (3, [0])])) == schedule_of([(2, [0]), (3, [1])])
 }
 
+test "a fixed station keeps its spare slots, and the others share the rest" {
+  star = network_of([(1, report(1, 0)), (2, report(4, 0)), (3, report(2, 0))])
+  running = schedule_of([(1, [0, 1, 2]), (3, [3, 4])])
+  planned = plan(star, 6, running, Set.of([1]))
+  expect planned.slots[1] == running.slots[1] and counts(planned, 3) == [3, 2, 1]
+}
+
+test "a station gives way to a fixed one, even if that costs its last slot" {
+  (fixed, other) = each((1, 2), (2, 1))
+  star = network_of([(1, report(2, 0)), (2, report(2, 0))])
+  running = schedule_of([(fixed, [0, 1]), (other, [0])])
+  expect plan(star, 2, running, Set.of([fixed])) == schedule_of([(fixed, [0, 1])])
+}
+
+test "the plan starts over around a fixed station, even though that one stays short" {
+  // This is the same line of rivals, with 3 in the middle. Stations 6 and 7 are far from it.
+  line = network_of([
+    (1, report(1, 11)),
+    (2, report(1, 11, [12])),
+    (3, report(1, 12, [13])),
+    (4, report(1, 13, [14])),
+    (5, report(1, 14)),
+    (6, report(2, 15)),
+    (7, report(1, 15)),
+  ])
+  running = schedule_of([(1, [0]), (2, [1]), (4, [0]), (5, [1]), (6, [1]), (7, [0])])
+  planned = plan(line, 2, running, Set.of([6]))
+  expect counts(planned, 7) == [1, 1, 1, 1, 1, 1, 1] and planned.slots[6] == running.slots[6]
+}
+
 // ## Generated networks
 
 type Near = Int where 0 <= it <= 9
@@ -153,6 +183,37 @@ test "a station is short only if no slot is free, and silent only if each is a r
       expect not own.is_empty() or holders.any(holder => planned.slots[holder].size == 1)
     }
   }
+}
+
+test "a plan around fixed stations leaves them alone, wastes no slot, and is at rest" (
+  first: List<Sample>,
+  later: List<Sample>,
+  slot_count: SmallFrame,
+  fixed: Set<Near>,
+) {
+  var network = Network {}
+  network.apply(first)
+  running = plan(network, slot_count, Schedule {})
+  network.apply(later)
+  stations: Set<Station> = Set.of(fixed.map(station => Station(station)))
+  if running.only(stations).has_clash(network) { return }
+  planned = plan(network, slot_count, running, stations)
+
+  (needs, rivals) = (traffic.needs(network), network.rivals())
+  for station, _ in network.reports {
+    own = planned.slots[station]
+    if stations.has(station) {
+      expect own == running.slots[station]
+    } else if own.size != needs[station] {
+      expect own.size < needs[station]
+      for slot in 0..slot_count {
+        expect own.has(slot) or rivals[station].any(rival => planned.slots[rival].has(slot))
+      }
+    }
+  }
+
+  expect plan(network, slot_count, planned, stations) == planned
+  expect not can_improve(network, slot_count, running, planned, stations)
 }
 
 type TinyFrame = Int where 1 <= it <= 3

@@ -87,5 +87,18 @@ pub fn Schedule.changed_by(self, next: Schedule) -> Set<Station> {
   changed
 }
 
+// Returns the schedule with nobody else in it.
+pub fn Schedule.only(self, stations: Set<Station>) -> Schedule {
+  claim every station in 0..station_count {
+    every slot in 0..max_slots {
+      result.slots[station].has(slot) == (stations.has(station) and @slots[station].has(slot))
+    }
+  }
+
+  Schedule {
+    slots: List.filled_by(station_count, at => if stations.has(at) { @slots[at] } else { Set() }),
+  }
+}
+
 // Returns the stations that have a slot.
 pub fn Schedule.on_air(self) -> Set<Station> { Schedule {}.changed_by(self) }
