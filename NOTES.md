@@ -24,6 +24,7 @@
 - A report replaces an open offer only if that now clashes, no longer suits the needs or shares the frame as above, or waits for a station that needn't change. Everyone then has to acknowledge the new version.
 - While the running schedule has a clash, a report that changes only `send` never replaces the open offer. Its slots are offered after the switch, or sooner if something else makes the node plan again.
 - A schedule is "issued" when it's offered and when it's agreed. A link that's reported later can make it clash, and it isn't taken back. Until its switch, that shows only in the `next_clash` of the stations that it changes. The repair is offered after the switch.
+- The frames before a silence are counted by the node's clock, so they include any time that it was down or that its clock jumped. The count starts again after a moment when the station owed nothing, or if the clock is set back to before it began.
 - A report never expires, and a retired station joins again by reporting.
 - If the node's clock is set back, a switch that has happened stays, an agreed one waits for its frame, and an open offer is made again for a nearer frame.
 - A caller has 30 seconds to say HELLO, and may then stay silent for as long as it likes.

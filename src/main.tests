@@ -358,6 +358,29 @@ fn set_up_fork() {
   expect field(status(0), "waiting_for") == "3,4"
 }
 
+test "the post is sent news of a silence, which outlasts a power failure and a report" {
+  with_frame(4, () => {
+    _ = send(1, "REPORT send=1 to=0 hears=0")
+    (own, summary) = (status(1), status(0))
+    wait(40s)
+    power_loss()
+    start([])
+    reconnect([0, 1])
+    wait(30s)
+    expect news(0) == []
+    wait(20s)
+    expect news(0) == ["NEWS {summary[3..]} silent_stations=1"]
+
+    power_loss()
+    start([])
+    reconnect([0, 1])
+    expect send(1, "REPORT send=1 to=0 hears=0") == own
+    expect status(0) == "{summary} silent_stations=1"
+    _ = send(1, "ACK 1")
+    expect news(0).map(line => line.ends_with(" waiting_for=-")) == [true]
+  })
+}
+
 test "a repair is agreed while another station's demand keeps changing" {
   with_frame(16, () => {
     set_up_fork()

@@ -6,6 +6,7 @@ import ./frame { Frame, FrameNumber }
 import ./network { Network, Report, Station, station_count }
 import ./planner
 import ./schedule { fits_frame, is_clash_free, Schedule }
+import ./silence { Silence }
 
 const offer_notice = 4      // An offer is for this many frames ahead.
 const agreement_notice = 2  // This leaves at least one whole frame to hear that it's agreed.
@@ -25,6 +26,7 @@ pub type Negotiation {
   pub readonly running_version: Int = 0,
   pub readonly next: Proposal? = none,
   pub readonly last_version: Int = 0,
+  pub readonly silence: Silence = Silence {},
 }
   // Nothing is agreed without every station that it changes.
   claim if @next is some(next) and next.is_agreed {
@@ -193,6 +195,7 @@ pub fn Negotiation.acknowledge(edit self, station: Station, version: Int, now: F
   if version == @running_version { return }
   var next = @next else fail Stale {}
   if version != next.version { fail Stale {} }
+  @silence.clear(station)
   if next.is_agreed { return }
 
   next.acknowledged.add(station)
@@ -221,6 +224,7 @@ pub fn Negotiation.retire(edit self, station: Station, now: FrameNumber) {
 
   var network = copy @network
   network.reports.swap_remove(station)
+  @silence.clear(station)
   @running.slots[station] = Set()
   if edit @next is some(next) { next.schedule.slots[station] = Set() }
   @revise(network, now)
@@ -243,11 +247,14 @@ spec fn is_same_for_others(before: Schedule, after: Schedule, station: Station) 
 pub fn Negotiation.is_due(self, now: FrameNumber) -> Bool {
   next = @next else return false
   if next.is_agreed { return next.from <= now }
-  next.from > now + offer_notice or next.must_be_put_off(@running, now)
+  next.from > now + offer_notice
+    or next.must_be_put_off(@running, now)
+    or @silence.is_due(@waiting_for(), now)
 }
 
 // Starts the agreed schedule once its frame has come, and makes the next offer if one is needed.
-// While an offer is open, it keeps that offer's frame the right distance ahead.
+// While an offer is open, it keeps that offer's frame the right distance ahead, and notices when a
+// station becomes silent.
 pub fn Negotiation.advance(edit self, now: FrameNumber) {
   claim gives_notice(old self, self, now)
   claim @keeps_radios_on_air(now)
@@ -258,12 +265,10 @@ pub fn Negotiation.advance(edit self, now: FrameNumber) {
   }
 
   if not @is_due(now) { return }
-  if edit @next is some(offer) and offer.must_be_put_off(@running, now) {
-    offer.from = now + agreement_notice
-    return
-  }
-
-  if @next.take() is some(next) and next.is_agreed {
+  if edit @next is some(offer) and not offer.is_agreed and offer.from <= now + offer_notice {
+    if offer.must_be_put_off(@running, now) { offer.from = now + agreement_notice }
+    if not @silence.is_due(@waiting_for(), now) { return }
+  } else if @next.take() is some(next) and next.is_agreed {
     @running = next.schedule
     @running_version = next.version
   }
@@ -282,6 +287,7 @@ fn Negotiation.revise(edit self, take network: Network, now: FrameNumber) {
     return
   }
 
+  @silence.add_overdue(@waiting_for(), now)
   planned = planner.plan(network, @frame.slot_count, @running)
   changed = @running.changed_by(planned)
   if changed.is_empty() {
@@ -294,6 +300,7 @@ fn Negotiation.revise(edit self, take network: Network, now: FrameNumber) {
   }
 
   @network = network
+  @silence.count(@waiting_for(), now)
 }
 
 // An offer keeps its acknowledgments if the planner can't improve it, and it isn't waiting for a
@@ -310,6 +317,8 @@ fn Negotiation.is_still_good(
     and not offer.schedule.has_clash(network)
     and not planner.can_improve(network, @frame.slot_count, @running, offer.schedule)
 }
+
+fn Negotiation.waiting_for(self) -> Set<Station> { @next?.waiting_for(@running) else Set() }
 
 pub fn Proposal.waiting_for(self, running: Schedule) -> Set<Station> {
   running.changed_by(@schedule).difference(@acknowledged)

@@ -171,3 +171,69 @@ test "retiring a silent station lets the others go ahead, with the answers that 
   talks.advance(22)
   expect talks.running == Schedule {} and talks.next is none
 }
+
+// ## Silent stations
+
+fn Negotiation.silent(self) -> List<Station> { @silence.stations.keys().sorted() }
+
+// Station 2 is offered a second slot in frame 10, and is silent from frame 19.
+fn one_silent() -> Negotiation {
+  var talks = two_apart()
+  talks.report(2, report(2, 9), 10)
+  talks.advance(19)
+  expect talks.silent() == [2]
+  talks
+}
+
+test "a station is silent after 8 whole frames, counted across versions" {
+  var talks = two_apart()
+  talks.report(2, report(2, 9), 10)
+  talks.report(1, report(2, 8), 15)
+  expect talks.offer().version == 4 and not talks.is_due(18)
+  talks.advance(19)
+  expect talks.silent() == [2] and not talks.is_due(19)
+}
+
+test "the count starts again after an acknowledgment, or a moment when none is owed" {
+  var talks = two_apart()
+  talks.report(1, report(2, 8), 10)
+  talks.report(2, report(2, 9), 10)
+  talks.acknowledge(1, 4, 15)
+  talks.report(2, report(1, 9), 15)
+  talks.report(2, report(2, 9), 15)
+  talks.advance(19)
+  expect talks.offer().waiting_for(talks.running) == Set.of([1, 2]) and talks.silent() == []
+}
+
+test "only an acknowledgment of the coming version, or retiring, ends a silence" {
+  var talks = one_silent()
+  talks.acknowledge(2, talks.running_version, 20)
+  expect talks.acknowledge(2, 1, 20) fails Stale {}
+  talks.report(2, report(1, 9), 20)
+  expect talks.next is none and talks.silent() == [2]
+
+  talks.report(1, report(2, 8), 20)
+  if each(true, false) { talks.acknowledge(1, 4, 20) }
+  if each(true, false) { talks.acknowledge(2, 4, 20) } else { talks.retire(2, 20) }
+  expect talks.silent() == [] and talks.offer().version == 4
+}
+
+test "a clock that's set back doesn't put a silence off" {
+  var talks = two_apart()
+  talks.report(2, report(2, 9), 1_000_000)
+  talks.advance(10)
+  expect not talks.is_due(18)
+  talks.advance(19)
+  expect talks.silent() == [2]
+}
+
+test "an offer that was saved with no counts stands, and they start at once" {
+  var talks = two_apart()
+  talks.report(2, report(2, 9), 10)
+  offer = talks.offer()
+  talks.silence = Silence {}
+  for now in [50, 58] { talks.advance(now) }
+  expect talks.offer() == offer and talks.silent() == []
+  talks.advance(59)
+  expect talks.silent() == [2]
+}

@@ -66,6 +66,8 @@ type Hillside {
   running_version: Int = 0,
   offer: Offer? = none,
   newest_version: Int = 0,
+  frames_owed: Map<Int, Int> = Map(),  // How many have begun since a station was first waited for.
+  silent: Set<Int> = Set(),
   left_out: Set<Int> = Set(),  // These needed nothing when this repair was planned.
 }
 
@@ -102,6 +104,7 @@ fn Hillside.play(edit self, step: Step) {
       @radios[station] = Radio {}  // The operator vouches that it's off the air.
       @told.swap_remove(station)
       @running[station] = []
+      @silent.swap_remove(station)
       if edit @offer is some(offer) { offer.slots[station] = [] }
       @talks.retire(station, @now)
       @judge()
@@ -125,6 +128,7 @@ fn Hillside.play(edit self, step: Step) {
 fn Hillside.receive_acknowledgment(edit self, station: Member, version: Int) {
   if edit @offer is some(offer) and offer.version == version {
     offer.acknowledged.add(station)
+    @silent.swap_remove(station)
     @talks.acknowledge(station, version, @now)
   } else if version == @running_version {
     @talks.acknowledge(station, version, @now)
@@ -143,6 +147,11 @@ fn Hillside.begin_frame(edit self) {
     @offer = none
   }
 
+  for station in @frames_owed.keys() {
+    @frames_owed.increment(station)
+    if @frames_owed.get(station) == 9 { @silent.add(station) }
+  }
+
   @talks.advance(@now)
   @judge()
   @expect_radios_in_their_slots()
@@ -157,6 +166,10 @@ fn Hillside.judge(edit self) {
   }
 
   @follow_offer()
+  waiting = numbers(@lines[0], "waiting_for")
+  @frames_owed = Map.of(waiting, station => (station, @frames_owed.get(station) else 0))
+  expect numbers(@lines[0], "silent_stations") == @silent.keys().sorted()
+
   @expect_true_lines()
   @expect_all_slots_usable()
 }

@@ -41,6 +41,8 @@ pub fn lines(talks: Negotiation) -> List<Text> {
   }
 
   all[post] = summary(talks, running)
+  silent = talks.silence.stations.map(station => Int(station))
+  if not silent.is_empty() { all[post].add(" silent_stations={numbers(silent)}") }
   all
 }
 
