@@ -381,6 +381,104 @@ test "the post is sent news of a silence, which outlasts a power failure and a r
   })
 }
 
+fn set_up_ridge() {
+  set_up(["send=1 to=0 hears=0", "send=1 to=0 hears=0", "send=2 to=1 hears=1,2"])
+  expect slots_of([1, 2, 3]) == ["0,3,5", "1", "2,4"]
+}
+
+// Relay 1 dies, and station 3 forwards to relay 2 instead.
+fn reroute_ridge() {
+  set_up_ridge()
+  _ = send(3, "REPORT send=2 to=2 hears=2")
+  pass_frames(7, answering: [2, 3])
+  expect field(status(0), "next") == "4" and status(0).ends_with(" waiting_for=1")
+
+  pass_frames(3, answering: [2, 3])
+  expect field(status(0), "next") == "5" and status(0).ends_with(" waiting_for=- silent_stations=1")
+  pass_frames(4, answering: [2, 3])
+}
+
+test "a new relay gets its slots without the dead one, which is then offered its cut" {
+  with_frame(16, () => {
+    reroute_ridge()
+    expect status(2) == "OK station=2 need=3 route=ok slots=1,6,7 short=0 clash=-"
+    expect slots_of([1, 3]) == ["0,3,5", "2,4"]
+    expect field(status(1), "next_slots") == "0"
+    expect status(0).ends_with(" waiting_for=1 silent_stations=1")
+  })
+}
+
+test "a later change doesn't wait for a silent station, which finds its offer when it's back" {
+  with_frame(16, () => {
+    reroute_ridge()
+    expect field(send(4, "REPORT send=1 to=0 hears=0"), "next_slots") == "8"
+    expect field(status(0), "waiting_for") == "4"
+    pass_frames(5, answering: [4])
+
+    start([])
+    reconnect([0, 1])
+    expect field(status(0), "silent_stations") == "1"
+    offer = send(1, "REPORT send=1 to=0 hears=0")
+    expect field(status(0), "silent_stations") == "1"
+
+    _ = send(1, "ACK {field(offer, "next")}")
+    expect status(0).ends_with(" waiting_for=-")
+    pass_frames(4, answering: [])
+    expect slots_of([1]) == ["0"]
+  })
+}
+
+test "the others share what a silent station leaves, until it's retired" {
+  with_frame(6, () => {
+    set_up_ridge()
+    _ = send(3, "REPORT send=2 to=2 hears=1,2")
+    pass_frames(20, answering: [2, 3])
+    expect slots_of([1, 2, 3]) == ["0,3,5", "1,2", "4"]
+    expect [2, 3].map(station => number(status(station), "short")) == [1, 1]
+
+    expect field(send(0, "RETIRE 1"), "silent_stations") == ""
+    pass_frames(5, answering: [2, 3])
+    expect field(status(0), "short_stations") == "-"
+  })
+}
+
+test "in a clash with a silent station, the other one moves" {
+  with_frame(16, () => {
+    set_up_fork()
+    pass_frames(14, answering: [1, 2, 3, 5])
+    expect slots_of([1, 4]) == ["2,5", "0"]
+    expect status(0) == "OK running=7 short_stations=- clashing_stations=- silent_stations=4"
+  })
+}
+
+test "the node waits if two silent stations clash with each other" {
+  with_frame(16, () => {
+    set_up_fork()
+    pass_frames(24, answering: [2, 3, 5])
+    expect field(status(0), "running") == "5"
+    expect status(0).ends_with(" waiting_for=4 silent_stations=1,4")
+    expect [3, 4].map(station => field(status(station), "next_clash")) == ["-", "-"]
+
+    pass_frames(5, answering: [4])
+    expect status(0) == "OK running=8 short_stations=- clashing_stations=- silent_stations=1"
+  })
+}
+
+test "an offer that can't do without a silent station keeps its version and acknowledgments" {
+  with_frame(4, () => {
+    set_up(["send=4 to=0 hears=0"])
+    _ = send(2, "REPORT send=4 to=0 hears=0")
+    pass_frames(12, answering: [1])
+    expect field(status(0), "next") == "2"
+    expect status(0).ends_with(" waiting_for=2 silent_stations=2")
+
+    line = status(1)
+    expect field(line, "phase") == "acked" and field(line, "slots") == "0,1,2,3"
+    expect Clock.now() < Moment.from_ms(number(line, "from") * 10_000)
+    expect field(send(2, "ACK 2"), "phase") == "agreed"
+  })
+}
+
 test "a repair is agreed while another station's demand keeps changing" {
   with_frame(16, () => {
     set_up_fork()
