@@ -68,6 +68,7 @@ type Hillside {
   newest_version: Int = 0,
   frames_owed: Map<Int, Int> = Map(),  // How many have begun since a station was first waited for.
   silent: Set<Int> = Set(),
+  return_frame: Int? = none,   // When a silent station last came back.
   left_out: Set<Int> = Set(),  // These needed nothing when this repair was planned.
 }
 
@@ -128,7 +129,7 @@ fn Hillside.play(edit self, step: Step) {
 fn Hillside.receive_acknowledgment(edit self, station: Member, version: Int) {
   if edit @offer is some(offer) and offer.version == version {
     offer.acknowledged.add(station)
-    @silent.swap_remove(station)
+    if @silent.swap_remove(station) { @return_frame = @now }
     @talks.acknowledge(station, version, @now)
   } else if version == @running_version {
     @talks.acknowledge(station, version, @now)
@@ -170,6 +171,8 @@ fn Hillside.judge(edit self) {
   @frames_owed = Map.of(waiting, station => (station, @frames_owed.get(station) else 0))
   expect numbers(@lines[0], "silent_stations") == @silent.keys().sorted()
 
+  if waiting.any(station => @silent.has(station)) { @expect_nobody_held_up() }
+  @expect_silent_left_alone()
   @expect_true_lines()
   @expect_all_slots_usable()
 }
@@ -267,6 +270,34 @@ fn Hillside.expect_nobody_displaced(self, slots: Slots) {
   }
 }
 
+// The node may only wait for a silent station if the others have nothing to gain without it. When
+// one comes back, the node has until the next frame to see to it.
+fn Hillside.expect_nobody_held_up(self) {
+  of_silent: Slots = List.filled_by(8, at => if @silent.has(at) { @running[at] } else { [] })
+  if @has_clash(of_silent) or @return_frame == @now { return }
+
+  expect not @has_clash(@running)
+  for station in [1, 2, 3, 4, 5].filter(at => @told.has(at) and not @silent.has(at)) {
+    own = @running[station]
+    if own.size == @need(station) { continue }
+    expect own.size < @need(station)
+
+    // Each slot that it lacks is a silent station's, or would leave its holder no better off.
+    for slot in 0..@talks.frame.slot_count {
+      holders = [1, 2, 3, 4, 5].filter(at => @running[at].has(slot) and @are_near(station, at))
+      expect own.has(slot) or holders.any(at => {
+        @silent.has(at) or (@running[at].size - 1) * @need(station) <= own.size * @need(at)
+      })
+    }
+  }
+}
+
+fn Hillside.expect_silent_left_alone(self) {
+  offer = @offer else return
+  if not offer.is_agreed { return }
+  for station in @silent { expect offer.slots[station] == @running[station] }
+}
+
 fn Hillside.need(self, relay: Int) -> Int {
   var total = 0
   for source, told in @told {
@@ -301,15 +332,24 @@ fn Hillside.expect_true_lines(self) {
   }
 }
 
-// Once the reports stop, it takes two switches at most to come to rest with no clash.
+// Once the reports stop, it takes two switches at most to come to rest with no clash. With silent
+// stations, there may be one more to go around them, and one to take them back.
 fn Hillside.come_to_rest(edit self) {
-  for _ in 0..2 {
+  switches = if @silent.is_empty() { 2 } else { 4 }
+  for _ in 0..switches {
     @play(:all_acknowledge)
     @play(:frames_pass(4))
   }
 
   expect @offer is none
   expect field(@lines[0], "clashing_stations") == "-"
+}
+
+fn working_hillside(slot_count: SmallFrame, next_hops: [Peer; 5]) -> Hillside {
+  var hillside = Hillside(slot_count)
+  for at, next_hop in next_hops { hillside.play(:reports(at + 1, 1, next_hop, next_hop)) }
+  hillside.come_to_rest()
+  hillside
 }
 
 test "radios that miss news stay in their slots, and are told the truth" (
@@ -330,12 +370,42 @@ test "a working network that gains a link is repaired, whatever happens meanwhil
   steps: Steps,
 ) {
   set_time_limit(120s)
-  var hillside = Hillside(slot_count)
-  for at, next_hop in next_hops { hillside.play(:reports(at + 1, 1, next_hop, next_hop)) }
-  hillside.come_to_rest()
-
+  var hillside = working_hillside(slot_count, next_hops)
   hillside.play(:reports(link.0, 1, next_hops[link.0 - 1], link.1))
   for step in steps { hillside.play(step) }
+  hillside.come_to_rest()
+}
+
+// Lets frames pass, in which all but these stations acknowledge what they're offered.
+fn Hillside.pass_without(edit self, mute: Set<Member>, frames: Int) {
+  for _ in 0..frames {
+    for station in 1..=5 {
+      if mute.has(station) or field(@lines[station], "phase") != "offered" { continue }
+      @play(:listens(station))
+      @play(:acknowledges(station, true))
+    }
+
+    @begin_frame()
+  }
+}
+
+// A report, and then a spell in which some stations don't answer.
+data Episode { station: Member, told: (Few, Peer, Peer), mute: Set<Member>, is_long: Bool }
+
+type Episodes = List<Episode> where it.size <= 6
+
+test "stations that stop answering keep their slots, and hold up nobody else" (
+  slot_count: SmallFrame,
+  next_hops: [Peer; 5],
+  episodes: Episodes,
+) {
+  set_time_limit(120s)
+  var hillside = working_hillside(slot_count, next_hops)
+  for Episode { station, told, mute, is_long } in episodes {
+    hillside.play(:reports(station, told.0, told.1, told.2))
+    hillside.pass_without(mute, if is_long { 10 } else { 3 })
+  }
+
   hillside.come_to_rest()
 }
 
