@@ -1,29 +1,33 @@
 # Notes
 
 ## Open questions about the spec
-- **What if a station dies while it owes an acknowledgment?** There's one offer for the whole network, and the node waits for it for good, so one silent station holds up every repair. That's likeliest when a relay dies and its stations choose another: the offer takes back the dead relay's spare slots, so the new relay stays short, however empty the frame is. The operator can `RETIRE` it, which vouches that it's off the air and frees its slots without asking it. The node could instead give up after some frames, and plan around the silent station's slots.
+None.
 
 ## Rules that must always hold
 1. I'm never offered a slot that's outside the frame, or that a station within two reported hops of me would also have, and no schedule is agreed that has such a pair.
 2. My slots never change until I've acknowledged that very schedule, and so has every other station that it changes. `RETIRE` is the one exception.
 3. A switch never comes before the frame that I acknowledged, and once it's agreed it's never moved or called off. At least a whole frame passes between the agreement and the switch.
 4. I get a slot for each packet that I send or forward, or I'm told exactly how many I'm short. While I hear the node's news, waiting for another station's acknowledgment costs me no slot.
-5. In a roomy frame, as README.md defines it, a new link moves two stations at most. In a tighter one, slots and fair shares come first, and it can move any number. A report that calls for no change moves nobody.
+5. In a roomy frame, as README.md defines it, and with nobody silent, a new link moves two stations at most. Otherwise slots and fair shares come first, and it can move any number. A report that calls for no change moves nobody.
 6. What the node has confirmed survives a crash or a power failure.
 7. Nobody else can report or acknowledge in my name.
+8. However long I'm silent, my slots don't change until I acknowledge or am retired, and nobody within two hops is issued one that I still have.
+9. A silent station never holds up a change that can be made without it, unless it clashes with another silent one.
 
 ## Other rules
 - Either side's report makes a link, and so does forwarding. The post, and a station that's heard but never calls, each count as a hop.
 - The post gets no slots. The negotiation is assumed to travel outside the scheduled slots.
 - A relay that hasn't reported gets no slots, and is shown as short of all that it's sent. Stations behind it, or on a loop, still get theirs.
 - Slots that a station no longer needs are taken back, which it has to acknowledge like any other change.
-- Reports are believed, however much they ask for, and a full frame is shared in proportion to need. A station that's on the air keeps a slot before a newcomer gets one. A clash leaves it with none only if each slot is the last of another near it that's on the air.
-- If small changes leave a shortfall, and planning from nothing leaves none, the larger change is offered.
+- Reports are believed, however much they ask for, and a full frame is shared in proportion to need. A station that's on the air keeps a slot before a newcomer gets one. A clash leaves it with none only if each slot belongs to a silent station near it, or is the last of another near it that's on the air.
+- If small changes leave a shortfall, and planning from nothing leaves none, the larger change is offered. A plan around silent stations starts from just their slots, and their own shortfalls don't rule it out.
 - An offer is for 4 frames ahead, and never expires. If the last acknowledgment is late, the switch is 2 frames after it.
 - An offer can't be put off while the node can't save. A radio that has acknowledged it then stays off the slots that it's giving up, and its status doesn't count them as short.
 - A report replaces an open offer only if that now clashes, no longer suits the needs or shares the frame as above, or waits for a station that needn't change. Everyone then has to acknowledge the new version.
 - While the running schedule has a clash, a report that changes only `send` never replaces the open offer. Its slots are offered after the switch, or sooner if something else makes the node plan again.
 - A schedule is "issued" when it's offered and when it's agreed. A link that's reported later can make it clash, and it isn't taken back. Until its switch, that shows only in the `next_clash` of the stations that it changes. The repair is offered after the switch.
+- No slots are kept free for a silent station's shortfall. An offer that waits for it may give its slots to others, since that can't be agreed without it.
+- An ACK of the coming version ends a silence even if that version doesn't change the station, or is already agreed. An ACK of any other version doesn't.
 - The frames before a silence are counted by the node's clock, so they include any time that it was down or that its clock jumped. The count starts again after a moment when the station owed nothing, or if the clock is set back to before it began.
 - A report never expires, and a retired station joins again by reporting.
 - If the node's clock is set back, a switch that has happened stays, an agreed one waits for its frame, and an open offer is made again for a nearer frame.

@@ -75,12 +75,22 @@ fn start_two() {
   wait(20s)
 }
 
+// In version 2, station 1 is to give half of the frame to station 2. That can't be done without 2,
+// so the offer stands however long it takes to answer.
+fn offer_half() {
+  sign_in([1, 2])
+  _ = send(1, "REPORT send=4 to=0 hears=0")
+  _ = send(1, "ACK 1")
+  wait(20s)
+  _ = send(2, "REPORT send=4 to=0 hears=0")
+}
+
 test "a schedule starts at its frame, once both stations have acknowledged it" {
   with_server(() => {
     offer_to_two()
     expect send(1, "ACK 1") == "ERR stale"
     expect field(send(1, "ACK 2"), "phase") == "acked"
-    wait(1m)
+    wait(24s)  // This passes the offer's frame, but station 2 isn't silent yet.
     expect field(status(1), "slots") == "-"
 
     agreed = send(2, "ACK 2")
@@ -94,13 +104,7 @@ test "a schedule starts at its frame, once both stations have acknowledged it" {
 
 test "a station that has acknowledged keeps its slots for as long as another stays silent" {
   with_server(() => {
-    sign_in([1, 2])
-    _ = send(1, "REPORT send=4 to=0 hears=0")
-    _ = send(1, "ACK 1")
-    wait(20s)
-
-    // Station 1 is to give half of the frame to station 2, which says no more.
-    _ = send(2, "REPORT send=4 to=0 hears=0")
+    offer_half()
     wait(each(0s, 1m))
     var latest = send(1, "ACK 2")
     for _ in 0..30 {
@@ -245,8 +249,10 @@ test "a station can't acknowledge for another, or become another by a second HEL
     sign_in([0])
     for station in [0, 1, 1] { _ = send(station, "ACK 2") }
     expect send(1, "HELLO {token(2)}\nACK 2") == "ERR unknown"
-    wait(1m)
+    wait(24s)
     expect field(status(0), "waiting_for") == "2" and field(status(0), "running") == "0"
+    wait(1m)
+    expect field(status(0), "silent_stations") == "1,2" and field(status(0), "running") == "0"
   })
 }
 
@@ -411,7 +417,7 @@ test "a new relay gets its slots without the dead one, which is then offered its
 test "a later change doesn't wait for a silent station, which finds its offer when it's back" {
   with_frame(16, () => {
     reroute_ridge()
-    expect field(send(4, "REPORT send=1 to=0 hears=0"), "next_slots") == "8"
+    expect field(send(4, "REPORT send=1 to=0 hears=0"), "next_slots") == "2"
     expect field(status(0), "waiting_for") == "4"
     pass_frames(5, answering: [4])
 
@@ -526,7 +532,7 @@ test "the last acknowledgment either beats a clashing link or is refused" {
 // These run many times, each with a crash, a power loss or a bad disk at a different write.
 test "whatever fails, a confirmed acknowledgment is kept, and nothing starts without it" {
   with_server(() => {
-    offer_to_two()
+    offer_half()
     _ = send(1, "ACK 2")
     reply = simulate(() => send(2, "ACK 2"))
 
@@ -534,8 +540,8 @@ test "whatever fails, a confirmed acknowledgment is kept, and nothing starts wit
     start([])
     reconnect([1])
     line = status(1)
-    has_started = line == "OK station=1 need=1 route=broken slots=0 short=0 clash=-"
-    is_waiting = field(line, "slots") == "-" and field(line, "phase") == "acked"
+    has_started = line == "OK station=1 need=4 route=ok slots=2,3 short=2 clash=-"
+    is_waiting = field(line, "slots") == "0,1,2,3" and field(line, "phase") == "acked"
     expect has_started or (is_waiting and not reply.starts_with("OK"))
   })
 }
@@ -549,6 +555,20 @@ test "whatever fails as its frame comes, an agreed schedule starts" {
     wait(2s)
     reconnect([1])
     expect status(1) == "OK station=1 need=1 route=broken slots=0 short=0 clash=-"
+  })
+}
+
+test "whatever fails as a station becomes silent, the other is offered its slot without it" {
+  with_server(() => {
+    offer_to_two()
+    _ = send(1, "ACK 2")
+    wait(28s)
+    simulate(() => wait(12s))
+
+    wait(2s)
+    sign_in([0])
+    expect field(status(0), "silent_stations").split(',').has("2")
+    expect number(status(0), "next") > 2
   })
 }
 

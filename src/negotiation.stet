@@ -195,7 +195,7 @@ pub fn Negotiation.acknowledge(edit self, station: Station, version: Int, now: F
   if version == @running_version { return }
   var next = @next else fail Stale {}
   if version != next.version { fail Stale {} }
-  @silence.clear(station)
+  @silence.end(station, now)
   if next.is_agreed { return }
 
   next.acknowledged.add(station)
@@ -224,7 +224,7 @@ pub fn Negotiation.retire(edit self, station: Station, now: FrameNumber) {
 
   var network = copy @network
   network.reports.swap_remove(station)
-  @silence.clear(station)
+  @silence.end(station, now)
   @running.slots[station] = Set()
   if edit @next is some(next) { next.schedule.slots[station] = Set() }
   @revise(network, now)
@@ -253,8 +253,8 @@ pub fn Negotiation.is_due(self, now: FrameNumber) -> Bool {
 }
 
 // Starts the agreed schedule once its frame has come, and makes the next offer if one is needed.
-// While an offer is open, it keeps that offer's frame the right distance ahead, and notices when a
-// station becomes silent.
+// While an offer is open, it keeps that offer's frame the right distance ahead, and plans again
+// when a station has become silent or come back.
 pub fn Negotiation.advance(edit self, now: FrameNumber) {
   claim gives_notice(old self, self, now)
   claim @keeps_radios_on_air(now)
@@ -288,11 +288,11 @@ fn Negotiation.revise(edit self, take network: Network, now: FrameNumber) {
   }
 
   @silence.add_overdue(@waiting_for(), now)
-  planned = planner.plan(network, @frame.slot_count, @running)
+  (planned, fixed) = @plan(network)
   changed = @running.changed_by(planned)
   if changed.is_empty() {
     @next = none
-  } else if @next is some(offer) and @is_still_good(offer, network, changed) {
+  } else if @next is some(offer) and @is_still_good(offer, network, changed, fixed) {
     @next = offer.agreed_if_complete(@running, now)
   } else {
     @last_version += 1
@@ -303,6 +303,18 @@ fn Negotiation.revise(edit self, take network: Network, now: FrameNumber) {
   @silence.count(@waiting_for(), now)
 }
 
+// Returns the schedule to offer, and the stations that it was planned around. If there's no change
+// to make without the silent stations, it's planned with them, so one that's back finds its offer.
+fn Negotiation.plan(self, network: Network) -> (Schedule, Set<Station>) {
+  silent = @silence.stations
+  if not silent.is_empty() and not @running.only(silent).has_clash(network) {
+    around = planner.plan(network, @frame.slot_count, @running, fixed: silent)
+    if around != @running { return (around, silent) }
+  }
+
+  (planner.plan(network, @frame.slot_count, @running), Set())
+}
+
 // An offer keeps its acknowledgments if the planner can't improve it, and it isn't waiting for a
 // station that a new offer would leave alone.
 fn Negotiation.is_still_good(
@@ -310,12 +322,13 @@ fn Negotiation.is_still_good(
   offer: Proposal,
   network: Network,
   changed_by_new_offer: Set<Station>,
+  fixed: Set<Station>,
 ) -> Bool {
   proved require fits_frame(offer.schedule, @frame.slot_count)
 
   changed_by_new_offer.has_all(offer.waiting_for(@running))
     and not offer.schedule.has_clash(network)
-    and not planner.can_improve(network, @frame.slot_count, @running, offer.schedule)
+    and not planner.can_improve(network, @frame.slot_count, @running, offer.schedule, fixed)
 }
 
 fn Negotiation.waiting_for(self) -> Set<Station> { @next?.waiting_for(@running) else Set() }

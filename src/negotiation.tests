@@ -36,15 +36,15 @@ test "an offer waits for the station that it changes, and a late answer puts the
   var talks = two_apart()
   talks.report(1, report(1, 8, [9]), 10)
   talks.acknowledge(1, 3, 10)
-  talks.advance(500)
+  talks.advance(18)
   expect talks.running_version == 2 and not talks.offer().is_agreed
 
-  talks.acknowledge(2, 3, 500)
-  expect talks.offer().is_agreed and talks.offer().from == 502
+  talks.acknowledge(2, 3, 18)
+  expect talks.offer().is_agreed and talks.offer().from == 20
 }
 
 test "a late offer is put off only for a station that has agreed to give up a slot" {
-  (demand, from) = each((0, 502), (2, 14))
+  (demand, from) = each((0, 20), (2, 14))
   var talks = two_apart()
   talks.report(1, report(demand, 8), 10)
   talks.report(2, report(2, 9), 10)
@@ -52,10 +52,10 @@ test "a late offer is put off only for a station that has agreed to give up a sl
   offer = talks.offer()
   expect not talks.is_due(12)
 
-  talks.advance(500)
-  expect talks.offer() == Proposal { ..offer, from } and not talks.is_due(500)
-  talks.acknowledge(2, 4, 500)
-  expect talks.offer().is_agreed and talks.offer().from == 502
+  talks.advance(18)
+  expect talks.offer() == Proposal { ..offer, from } and not talks.is_due(18)
+  talks.acknowledge(2, 4, 18)
+  expect talks.offer().is_agreed and talks.offer().from == 20
 }
 
 test "the last acknowledgment leaves a whole frame before the switch, whenever it comes" {
@@ -236,4 +236,62 @@ test "an offer that was saved with no counts stands, and they start at once" {
   expect talks.offer() == offer and talks.silent() == []
   talks.advance(59)
   expect talks.silent() == [2]
+}
+
+// Stations 1 and 2 are each offered a second slot in version 4, and are silent from frame 19.
+fn both_silent() -> Negotiation {
+  var talks = two_apart()
+  talks.report(1, report(2, 8), 10)
+  talks.report(2, report(2, 9), 10)
+  talks.advance(19)
+  expect talks.silent() == [1, 2] and talks.offer().version == 4
+  talks
+}
+
+test "silent stations that come back in the same frame agree the offer that they find" {
+  var talks = both_silent()
+  for station in [1, 2] {
+    talks.acknowledge(station, 4, 30)
+    expect not talks.is_due(30)
+  }
+
+  expect talks.offer().is_agreed and talks.silent() == []
+}
+
+test "from the next frame, a station that's back doesn't wait for one that's still silent" {
+  var talks = both_silent()
+  talks.acknowledge(1, 4, 30)
+  talks.advance(31)
+  expect talks.offer()
+    == Proposal { version: 5, schedule: schedule_of([(1, [0, 1]), (2, [0])]), from: 35 }
+  expect not talks.is_due(32)
+}
+
+test "an offer that goes around a silent station outlasts a harmless report" {
+  var talks = one_silent()
+  talks.report(1, report(2, 8), 20)
+  talks.report(3, report(1, 7), 20)
+  talks.acknowledge(1, 5, 20)
+  offer = talks.offer()
+  expect offer.waiting_for(talks.running) == Set.of([3])
+
+  talks.report(2, report(3, 9, [6]), 21)
+  expect talks.offer() == offer
+}
+
+test "a repair that's stuck on two silent stations goes ahead once either is back or retired" {
+  var talks = both_silent()
+  talks.report(1, report(2, 8, [9]), 20)
+  expect talks.offer().waiting_for(talks.running) == Set.of([1, 2])
+
+  (gone, left) = each((1, 2), (2, 1))
+  if each(true, false) {
+    talks.retire(gone, 21)
+  } else {
+    talks.acknowledge(gone, talks.offer().version, 21)
+    talks.advance(22)
+    talks.settle()
+  }
+
+  expect not talks.running.has_clash(talks.network) and talks.running.slots[left] == Set.of([0])
 }

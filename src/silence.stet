@@ -9,12 +9,16 @@ pub data Silence {
 
   // For each station that's waited for, the frame in which the wait began.
   owing_since: Map<Station, FrameNumber> = Map(),
+
+  // The frame in which a silence first ended, if one has since the last plan.
+  ended_in: FrameNumber? = none,
 }
 
-// Starts a count for each station that's newly waited for, and drops those that no longer are. A
+// After a plan, starts a count for each station that's newly waited for, and drops the others. A
 // count that began in the future, by a clock that has been set back, starts again.
 pub fn Silence.count(edit self, waiting: Set<Station>, now: FrameNumber) {
   @owing_since = Map.of(waiting.keys(), at => (at, min(@owing_since.get(at) else now, now)))
+  @ended_in = none
 }
 
 pub fn Silence.add_overdue(edit self, waiting: Set<Station>, now: FrameNumber) {
@@ -27,13 +31,17 @@ fn Silence.is_overdue(self, station: Station, now: FrameNumber) -> Bool {
 }
 
 // Ends the station's silence and its count.
-pub fn Silence.clear(edit self, station: Station) {
-  @stations.swap_remove(station)
+pub fn Silence.end(edit self, station: Station, now: FrameNumber) {
+  if @stations.swap_remove(station) and @ended_in is none { @ended_in = now }
   @owing_since.swap_remove(station)
 }
 
-// Whether a station is about to become silent. An offer that an older build saved has no counts,
-// and is due until they've been started.
+// Whether it's time to plan again, for an offer that waits for these stations.
 pub fn Silence.is_due(self, waiting: Set<Station>, now: FrameNumber) -> Bool {
+  // A station that's back mustn't be held up by the rest. But a new version at once would make
+  // their acknowledgments stale, and a group that came back together would take a switch each.
+  if @ended_in is some(frame) and frame != now and waiting.has_any(@stations) { return true }
+
+  // An offer that an older build saved has no counts, and is due until they've been started.
   waiting.difference(@stations).any(at => @is_overdue(at, now) or not @owing_since.has(at))
 }
