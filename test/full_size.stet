@@ -11,17 +11,22 @@ const stations = List.filled_by(255, i => i + 1)
 fn token(station: Int) -> Text { "secret-of-station-{station}" }
 
 // Makes one request on a new connection, and returns the reply's lines.
-fn ask(port: net.Port, station: Int, request: Str) -> List<Text> {
+fn exchange(port: net.Port, station: Int, request: Str) -> List<Text> {
   socket = net.connect("127.0.0.1", port)
   var connection = listener.wrap_outgoing(socket.id(), 2m), lines = List<Text>()
   connection.send("HELLO {token(station)}\n{request}\n")
   _ = connection.read_line(100)
   loop {
     line = connection.read_line(32 << 10).utf8_lossy()
-    if line.starts_with("ERR") { panic("{request} got {line}") }
     if not line.starts_with("NEWS") { lines.push(line) }
-    if line.starts_with("OK") { return lines }
+    if line.starts_with("OK") or line.starts_with("ERR") { return lines }
   }
+}
+
+fn ask(port: net.Port, station: Int, request: Str) -> List<Text> {
+  lines = exchange(port, station, request)
+  if lines.last() is some(line) and line.starts_with("ERR") { panic("{request} got {line}") }
+  lines
 }
 
 fn numbers(line: Str, name: Str) -> List<Int> {
@@ -35,18 +40,35 @@ fn report(port: net.Port, station: Int, demand: Int) {
   _ = ask(port, station, "REPORT send={demand} to=0 hears={heard.map(it => "{it}").join(",")}")
 }
 
-// Has the offer acknowledged, and returns the stations' rows once it's running.
-fn switch(port: net.Port) -> List<Text> {
-  summary = ask(port, 0, "STATUS")[0]
+// These frames are so short that stations can become silent while their requests wait in line, and
+// the node then replaces the offer. That's the only reason for an ACK to be refused.
+fn acknowledge(port: net.Port, summary: Str) {
   version = numbers(summary, "next")[0]
-  _ = tasks.map(numbers(summary, "waiting_for"), station => ask(port, station, "ACK {version}"))
-  for _ in 0..100 {
-    var lines = ask(port, 0, "LIST")
-    if lines.pop() is some(last) and numbers(last, "running") == [version] { return lines }
-    _ = tasks.sleep(200ms)
+  waiting = numbers(summary, "waiting_for")
+  replies = tasks.map(waiting, station => exchange(port, station, "ACK {version}")[0])
+  refusals = replies.filter(reply => not reply.starts_with("OK"))
+  if refusals.is_empty() { return }
+
+  later = ask(port, 0, "STATUS")[0]
+  is_replaced = numbers(later, "next") != [version] and later.contains("silent_stations")
+  if not is_replaced or refusals.any(reply => reply != "ERR stale") { panic("ACK got {refusals}") }
+}
+
+// Has each offer acknowledged, and returns the stations' rows once there are no more.
+fn come_to_rest(port: net.Port) -> List<Text> {
+  for _ in 0..1_000 {
+    summary = ask(port, 0, "STATUS")[0]
+    if numbers(summary, "next").is_empty() {
+      var lines = ask(port, 0, "LIST")
+      _ = lines.pop()
+      return lines
+    }
+
+    acknowledge(port, summary)
+    _ = tasks.sleep(100ms)
   }
 
-  panic("the schedule didn't start")
+  panic("the schedule didn't come to rest")
 }
 
 fn check(rows: [Text], used: Int, short: Int) {
@@ -68,10 +90,10 @@ fn main() {
   if Exec.stream(server, :output)?.next() is none { panic("the server didn't start") }
 
   _ = tasks.map(stations, station => report(port, station, 4))
-  check(switch(port), used: 1_020, short: 0)
+  check(come_to_rest(port), used: 1_020, short: 0)
 
   report(port, 1, 1_024)
-  check(switch(port), used: 1_024, short: 254 * 4)
+  check(come_to_rest(port), used: 1_024, short: 254 * 4)
 
   if exec.stop(server, :term, 10s) is not :exited(0) { panic("the server didn't stop cleanly") }
 }
