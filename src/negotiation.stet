@@ -5,7 +5,9 @@ import server/store
 import ./frame { Frame, FrameNumber }
 import ./network { Network, Report, Station, station_count }
 import ./planner
-import ./schedule { fits_frame, is_clash_free, Schedule }
+import ./schedule {
+  fits_frame, is_clash_free, is_clash_free_among, same_links_same_clashes, Schedule,
+}
 import ./silence { Silence }
 
 const offer_notice = 4      // An offer is for this many frames ahead.
@@ -35,6 +37,11 @@ pub type Negotiation {
     }
   }
 
+  // A silent station hasn't acknowledged what's on its way, so it can't be changed by an agreement.
+  claim if @next is some(next) {
+    every station in @silence.stations { not next.acknowledged.has(station) }
+  }
+
   // The version that's on its way is the newest, so it can't be taken for the running one.
   claim @running_version <= @last_version
   claim if @next is some(next) {
@@ -56,7 +63,11 @@ pub type Negotiation {
   claim every method { issues_no_clash(old self, self) }
   claim every method { (old self).is_stuck() or not @is_stuck() }
   claim every method { (old self).ignores_clash() or not @ignores_clash() }
+  claim every method {
+    (old self).leaves_repair_blocked() or not @leaves_repair_blocked()
+  }
   claim every method except [report, retire, revise] { identical(@network, old @network) }
+  claim every method except [acknowledge, retire] { keeps_silences(old self, self, none) }
 
 pub Negotiation is store.Row
 
@@ -116,6 +127,26 @@ spec fn Negotiation.ignores_clash(self) -> Bool {
   @next is none and not is_clash_free(@network, @running)
 }
 
+// Whoever was silent still is, apart from the station that a change is for.
+spec fn keeps_silences(before: Negotiation, after: Negotiation, subject: Station?) -> Bool {
+  every station in before.silence.stations {
+    station == subject or after.silence.stations.has(station)
+  }
+}
+
+// A clash waits for a silent station, though no two silent stations clash with each other.
+spec fn Negotiation.blocks_repair(self) -> Bool {
+  @next is some(next)
+    and not is_clash_free(@network, @running)
+    and is_clash_free_among(@network, @running, @silence.stations)
+    and any station in @silence.stations { next.schedule.slots[station] != @running.slots[station] }
+}
+
+// That's only allowed until the plan that follows a station's return.
+spec fn Negotiation.leaves_repair_blocked(self) -> Bool {
+  @blocks_repair() and @silence.ended_in is none
+}
+
 // When an offer becomes agreed, a whole frame is still to pass before its switch, in which the
 // radios can hear of it. This doesn't name `agreement_notice`, so that a change to that is caught.
 spec fn gives_notice(before: Negotiation, after: Negotiation, now: FrameNumber) -> Bool {
@@ -162,6 +193,7 @@ pub fn Negotiation.report(edit self, station: Station, report: Report, now: Fram
   if @next is not none
       and @network.has_same_links(station, report)
       and @running.has_clash(network) {
+    proof same_links_same_clashes(@network, network, @running, @silence.stations)
     @network = network
   } else {
     @revise(network, now)
@@ -180,6 +212,8 @@ pub fn Negotiation.acknowledge(edit self, station: Station, version: Int, now: F
     }
   }
 
+  claim keeps_silences(old self, self, station)
+  claim if is_next { not @silence.stations.has(station) }
   claim if is_next { @keeps_radios_on_air(now) }
   claim if not is_next { identical(self, old self) }
 
@@ -208,6 +242,7 @@ pub fn Negotiation.retire(edit self, station: Station, now: FrameNumber) {
   claim not @network.reports.has(station) and @running.slots[station].is_empty()
   claim keeps_other_reports(old @network, @network, station)
   claim is_same_for_others(old @running, @running, station)
+  claim keeps_silences(old self, self, station)
   claim @last_version >= old @last_version
   claim gives_notice(old self, self, now)
   claim if old @next is some(was) and was.is_agreed {
@@ -258,6 +293,7 @@ pub fn Negotiation.is_due(self, now: FrameNumber) -> Bool {
 pub fn Negotiation.advance(edit self, now: FrameNumber) {
   claim gives_notice(old self, self, now)
   claim @keeps_radios_on_air(now)
+  claim if old @silence.ended_in is some(frame) and frame != now { not @blocks_repair() }
   claim if old @next is some(was) and was.is_agreed and was.from <= now {
     @running == was.schedule and @running_version == was.version
   } else {
@@ -280,6 +316,7 @@ pub fn Negotiation.advance(edit self, now: FrameNumber) {
 fn Negotiation.revise(edit self, take network: Network, now: FrameNumber) {
   claim not @is_stuck()
   claim not @ignores_clash()
+  claim not @blocks_repair()
   claim gives_notice(old self, self, now)
 
   if @next is some(next) and next.is_agreed {
@@ -297,6 +334,8 @@ fn Negotiation.revise(edit self, take network: Network, now: FrameNumber) {
   } else {
     @last_version += 1
     @next = Proposal { version: @last_version, schedule: planned, from: now + offer_notice }
+    prove changed.has(changed.key_at(0))
+    prove not @is_stuck()
   }
 
   @network = network
@@ -306,8 +345,15 @@ fn Negotiation.revise(edit self, take network: Network, now: FrameNumber) {
 // Returns the schedule to offer, and the stations that it was planned around. If there's no change
 // to make without the silent stations, it's planned with them, so one that's back finds its offer.
 fn Negotiation.plan(self, network: Network) -> (Schedule, Set<Station>) {
+  claim fits_frame(result.0, @frame.slot_count)
+  claim is_clash_free(network, result.0)
+  claim if not is_clash_free(network, @running)
+      and is_clash_free_among(network, @running, @silence.stations) {
+    every station in @silence.stations { result.0.slots[station] == @running.slots[station] }
+  }
+
   silent = @silence.stations
-  if not silent.is_empty() and not @running.only(silent).has_clash(network) {
+  if not silent.is_empty() and not @running.has_clash_among(network, silent) {
     around = planner.plan(network, @frame.slot_count, @running, fixed: silent)
     if around != @running { return (around, silent) }
   }
@@ -325,13 +371,30 @@ fn Negotiation.is_still_good(
   fixed: Set<Station>,
 ) -> Bool {
   proved require fits_frame(offer.schedule, @frame.slot_count)
+  claim if result { is_clash_free(network, offer.schedule) }
+  claim if result {
+    every station in 0..station_count {
+      @running.slots[station] == offer.schedule.slots[station]
+        or offer.acknowledged.has(station)
+        or changed_by_new_offer.has(station)
+    }
+  }
 
   changed_by_new_offer.has_all(offer.waiting_for(@running))
     and not offer.schedule.has_clash(network)
     and not planner.can_improve(network, @frame.slot_count, @running, offer.schedule, fixed)
 }
 
-fn Negotiation.waiting_for(self) -> Set<Station> { @next?.waiting_for(@running) else Set() }
+fn Negotiation.waiting_for(self) -> Set<Station> {
+  claim every station in 0..station_count {
+    result.has(station)
+      == (@next is some(next)
+        and @running.slots[station] != next.schedule.slots[station]
+        and not next.acknowledged.has(station))
+  }
+
+  @next?.waiting_for(@running) else Set()
+}
 
 pub fn Proposal.waiting_for(self, running: Schedule) -> Set<Station> {
   running.changed_by(@schedule).difference(@acknowledged)
@@ -347,6 +410,14 @@ fn Proposal.must_be_put_off(self, running: Schedule, now: FrameNumber) -> Bool {
 
 // A late acknowledgment puts the switch off, so that the others have time to hear of it.
 fn Proposal.agreed_if_complete(take self, running: Schedule, now: FrameNumber) -> Proposal {
+  claim identical(result, Proposal { ..old self, is_agreed: result.is_agreed, from: result.from })
+  claim result.from >= old @from
+  claim if result.is_agreed and not old @is_agreed {
+    result.from > now + 1 and every station in 0..station_count {
+      running.slots[station] == result.schedule.slots[station] or result.acknowledged.has(station)
+    }
+  }
+
   claim result.is_agreed or any station in 0..station_count {
     running.slots[station] != result.schedule.slots[station]
       and not result.acknowledged.has(station)

@@ -196,7 +196,7 @@ test "a plan around fixed stations leaves them alone, wastes no slot, and is at 
   running = plan(network, slot_count, Schedule {})
   network.apply(later)
   stations: Set<Station> = Set.of(fixed.map(station => Station(station)))
-  if running.only(stations).has_clash(network) { return }
+  if running.has_clash_among(network, stations) { return }
   planned = plan(network, slot_count, running, stations)
 
   (needs, rivals) = (traffic.needs(network), network.rivals())

@@ -73,6 +73,39 @@ pub fn Schedule.has_clash(self, network: Network) -> Bool {
   false
 }
 
+pub spec fn is_clash_free_among(network: Network, schedule: Schedule, group: Set<Station>) -> Bool {
+  opaque
+  every a in group {
+    every b in group {
+      every slot in 0..max_slots {
+        if schedule.slots[a].has(slot) and schedule.slots[b].has(slot) {
+          not network.within_two_hops(a, b)
+        }
+      }
+    }
+  }
+}
+
+pub proof fn same_links_same_clashes(
+  one: Network,
+  other: Network,
+  schedule: Schedule,
+  group: Set<Station>,
+) {
+  require every a in 0..station_count {
+    every b in 0..station_count { one.has_link(a, b) == other.has_link(a, b) }
+  }
+
+  claim is_clash_free(one, schedule) == is_clash_free(other, schedule)
+  claim is_clash_free_among(one, schedule, group) == is_clash_free_among(other, schedule, group)
+}
+
+pub fn Schedule.has_clash_among(self, network: Network, group: Set<Station>) -> Bool {
+  claim result == not is_clash_free_among(network, self, group)
+
+  @only(group).has_clash(network)
+}
+
 // Returns the stations whose slots are different in `next`.
 pub fn Schedule.changed_by(self, next: Schedule) -> Set<Station> {
   claim every station in 0..station_count {
