@@ -529,6 +529,21 @@ test "the last acknowledgment either beats a clashing link or is refused" {
   })
 }
 
+test "a silent station's acknowledgment either beats a change that goes around it or is refused" {
+  with_server(() => {
+    sign_in([0, 1, 2])
+    _ = send(1, "REPORT send=1 to=0 hears=0")
+    wait(40s)
+    (acked, _) = simulate(only: [], () => {
+      tasks.all(() => send(1, "ACK 1"), () => send(2, "REPORT send=1 to=0 hears=0"))
+    })
+
+    summary = status(0)
+    outcome = ["next", "waiting_for", "silent_stations"].map(name => field(summary, name))
+    expect outcome == if acked == "ERR stale" { ["2", "2", "1"] } else { ["1", "-", ""] }
+  })
+}
+
 // These run many times, each with a crash, a power loss or a bad disk at a different write.
 test "whatever fails, a confirmed acknowledgment is kept, and nothing starts without it" {
   with_server(() => {
