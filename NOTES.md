@@ -22,7 +22,7 @@ None.
 - Reports are believed, however much they ask for, and a full frame is shared in proportion to need. A station that's on the air keeps a slot before a newcomer gets one. A clash leaves it with none only if each slot belongs to a silent station near it, or is the last of another near it that's on the air.
 - If small changes leave a shortfall, and planning from nothing leaves none, the larger change is offered. A plan around silent stations starts from just their slots, and their own shortfalls don't rule it out.
 - An offer is for 4 frames ahead, and never expires. If the last acknowledgment is late, the switch is 2 frames after it.
-- An offer can't be put off while the node can't save. A radio that has acknowledged it then stays off the slots that it's giving up, and its status doesn't count them as short.
+- An offer can't be put off while the node can't save. A radio that has acknowledged it then stays off the slots that it's giving up, and its status doesn't count them as short. Nor does a station become silent until the node can save that.
 - A report replaces an open offer only if that now clashes, no longer suits the needs or shares the frame as above, or waits for a station that needn't change. Everyone then has to acknowledge the new version.
 - While the running schedule has a clash, a report that changes only `send` never replaces the open offer. Its slots are offered after the switch, or sooner if something else makes the node plan again.
 - A schedule is "issued" when it's offered and when it's agreed. A link that's reported later can make it clash, and it isn't taken back. Until its switch, that shows only in the `next_clash` of the stations that it changes. The repair is offered after the switch.

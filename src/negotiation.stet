@@ -176,7 +176,7 @@ pub fn Negotiation.report(edit self, station: Station, report: Report, now: Fram
   claim keeps_other_reports(old @network, @network, station)
   claim gives_notice(old self, self, now)
 
-  // A repair is only ever set back by news of a link or a route.
+  // A report only sets a repair back if it has news of a link or a route.
   claim if old @next is some(was) and not is_clash_free(old @network, old @running) {
     if (old @network).reports.get(station) is some(earlier)
         and earlier.next_hop == report.next_hop
@@ -334,7 +334,7 @@ fn Negotiation.revise(edit self, take network: Network, now: FrameNumber) {
   } else {
     @last_version += 1
     @next = Proposal { version: @last_version, schedule: planned, from: now + offer_notice }
-    prove changed.has(changed.key_at(0))
+    prove changed.has(changed.key_at(0))  // This is a station that the new offer waits for.
     prove not @is_stuck()
   }
 

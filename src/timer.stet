@@ -1,4 +1,5 @@
-// Starts each agreed schedule when its frame comes, and puts off an offer that's late.
+// Starts each agreed schedule when its frame comes, puts off an offer that's late, and goes ahead
+// without a station that has become silent.
 import tasks
 import ./state { database }
 
