@@ -8,27 +8,31 @@ None.
 2. My slots never change until I've acknowledged that very schedule, and so has every other station that it changes. `RETIRE` is the one exception.
 3. A switch never comes before the frame that I acknowledged, and once it's agreed it's never moved or called off. At least a whole frame passes between the agreement and the switch.
 4. I get a slot for each packet that I send or forward, or I'm told exactly how many I'm short. While I hear the node's news, waiting for another station's acknowledgment costs me no slot.
-5. In a roomy frame, as README.md defines it, and with nobody silent, a new link moves two stations at most. Otherwise slots and fair shares come first, and it can move any number. A report that calls for no change moves nobody.
+5. In a roomy frame, as README.md defines it, and with nobody silent, a new link moves two stations at most. Otherwise getting packets through comes first, and it can move any number. A report that calls for no change moves nobody.
 6. What the node has confirmed survives a crash or a power failure.
 7. Nobody else can report or acknowledge in my name.
 8. However long I'm silent, my slots don't change until I acknowledge or am retired, and nobody within two hops is issued one that I still have.
 9. A silent station never holds up a change that can be made without it, unless it clashes with another silent one.
+10. If we all keep to our quotas, each of my packets has a slot at every hop to the post, and my quota couldn't be larger without lowering another's.
+11. If the priority traffic alone would make a roomy frame, and nobody is silent, no priority station whose route is `ok` is limited once the schedule has come to rest.
 
 ## Other rules
 - Either side's report makes a link, and so does forwarding. The post, and a station that's heard but never calls, each count as a hop.
 - The post gets no slots. The negotiation is assumed to travel outside the scheduled slots.
-- A relay that hasn't reported gets no slots, and is shown as short of all that it's sent. Stations behind it, or on a loop, still get theirs.
+- A relay that hasn't reported gets no slots, and is shown as short of all that it's sent. Stations behind it, or on a loop, share the slots that no whole route can use. They do so in proportion to need, whatever their priority, and one that's on the air keeps a slot before a newcomer gets one.
 - Slots that a station no longer needs are taken back, which it has to acknowledge like any other change.
-- Reports are believed, however much they ask for, and a full frame is shared in proportion to need. A station that's on the air keeps a slot before a newcomer gets one. A clash leaves it with none only if each slot belongs to a silent station near it, or is the last of another near it that's on the air.
-- If small changes leave a shortfall, and planning from nothing leaves none, the larger change is offered. A plan around silent stations starts from just their slots, and their own shortfalls don't rule it out.
+- Reports are believed, however much they ask for. If a plan can't meet every need, slots are given a whole route at a time, to priority stations first and then to the smallest quota. A new offer gives a station whose route is `ok` only the slots that the quotas would spend, unless it's silent.
+- Priority covers a station's own packets, at every hop, and may take an ordinary station's last slot. Among equals, a station that has a quota keeps one packet before a station with none gets any. "Has a quota" goes by the running schedule, with the latest reports and priority list.
+- If small changes leave a shortfall, and planning from nothing leaves none, the larger change is offered. A plan around silent stations starts from just their slots, and their own shortfalls only rule it out if their routes are `ok`.
 - An offer is for 4 frames ahead, and never expires. If the last acknowledgment is late, the switch is 2 frames after it.
 - An offer can't be put off while the node can't save. A radio that has acknowledged it then stays off the slots that it's giving up, and its status doesn't count them as short. Nor does a station become silent until the node can save that.
-- A report replaces an open offer only if that now clashes, no longer suits the needs or shares the frame as above, or waits for a station that needn't change. Everyone then has to acknowledge the new version.
-- While the running schedule has a clash, a report that changes only `send` never replaces the open offer. Its slots are offered after the switch, or sooner if something else makes the node plan again.
+- A report or `PRIORITY` replaces an open offer only if that now clashes, no longer suits the needs or shares the frame as above, or waits for a station that needn't change. Everyone then has to acknowledge the new version.
+- While the running schedule has a clash, neither `PRIORITY` nor a report that changes only `send` replaces the open offer. Their slots are offered after the switch, or sooner if something else makes the node plan again.
 - A schedule is "issued" when it's offered and when it's agreed. A link that's reported later can make it clash, and it isn't taken back. Until its switch, that shows only in the `next_clash` of the stations that it changes. The repair is offered after the switch.
 - No slots are kept free for a silent station's shortfall. An offer that waits for it may give its slots to others, since that can't be agreed without it.
 - An ACK of the coming version ends a silence even if that version doesn't change the station, or is already agreed. An ACK of any other version doesn't.
 - The frames before a silence are counted by the node's clock, so they include any time that it was down or that its clock jumped. The count starts again after a moment when the station owed nothing, or if the clock is set back to before it began.
+- A schedule or an offer that an older build shared in proportion to need has quotas at once, and stands until something makes the node plan again. Repeating the same report or priority list doesn't.
 - A report never expires, and a retired station joins again by reporting.
 - If the node's clock is set back, a switch that has happened stays, an agreed one waits for its frame, and an open offer is made again for a nearer frame.
 - A caller has 30 seconds to say HELLO, and may then stay silent for as long as it likes.
