@@ -19,7 +19,7 @@ import ./talk
 import ./timer
 
 // Nothing is reported or acknowledged in a station's name, except on a connection that signed in as
-// that station. Only the post retires a station.
+// that station. Only the post retires a station, or says which come first.
 claim before Negotiation.report(_, station, _, _) inside talk.handle_connection {
   talk.sign_in returned some(station)
 }
@@ -29,6 +29,10 @@ claim before Negotiation.acknowledge(_, station, _, _) inside talk.handle_connec
 }
 
 claim before Negotiation.retire(_, _, _) inside talk.handle_connection {
+  talk.sign_in returned some(post)
+}
+
+claim before Negotiation.prioritize(_, _, _) inside talk.handle_connection {
   talk.sign_in returned some(post)
 }
 
@@ -56,14 +60,15 @@ fn set_frame(frame: Frame) {
   saved = database.state().negotiation.frame
   if saved == frame { return }
   state.change((talks, _) => {
-    if talks != Negotiation(saved) {
+    priority = talks.network.priority
+    if talks != Negotiation(saved, priority) {
       fail config.exit_error(
         2,
         "this data is for --slots {saved.slot_count} --slot-ms {saved.slot_ms}",
       )
     }
 
-    talks = Negotiation(frame)
+    talks = Negotiation(frame, priority)
   })
 }
 

@@ -183,7 +183,27 @@ test "the post retires a station that holds up a repair, and it can join again" 
 test "only the post can use the post's commands" {
   with_server(() => {
     sign_in([1])
-    for request in ["LIST", "HEARS 2", "RETIRE 2"] { expect send(1, request) == "ERR forbidden" }
+    for request in ["LIST", "HEARS 2", "PRIORITY 1", "RETIRE 2"] {
+      expect send(1, request) == "ERR forbidden"
+    }
+  })
+}
+
+test "the post replaces the priority list, which survives a power failure and a new frame" {
+  with_server(() => {
+    idle = "OK running=0 short_stations=- clashing_stations=-"
+    sign_in([0])
+    expect send(0, "PRIORITY 2") == "{idle} priority_stations=2"
+    expect send(0, "PRIORITY 9,1,3") == "{idle} priority_stations=1,3,9"
+    for request in ["PRIORITY", "PRIORITY 0", "PRIORITY 256"] {
+      expect send(0, request) == "ERR bad"
+    }
+
+    power_loss()
+    start(["--listen", "127.0.0.1:8090", "--slots", each("4", "6"), "--slot-ms", "1000"])
+    reconnect([0])
+    expect send(0, "RETIRE 3") == "{idle} priority_stations=1,9"
+    expect send(0, "PRIORITY -") == idle
   })
 }
 
@@ -641,6 +661,7 @@ type Few = Int where 0 <= it <= 2
 type Action =
   | reports(station: Member, demand: Few, next_hop: Peer)
   | post_hears(Member)
+  | prioritizes(Member)
   | acknowledges(Member)
   | all_acknowledge
   | retires(Member)
@@ -669,6 +690,10 @@ fn act(action: Action, edit talks: Negotiation) {
     :post_hears(station) => {
       talks.report(post, report(0, post, [station]), now)
       expect send(post, "HEARS {station}") == "OK {status_text.lines(talks)[post]}"
+    }
+    :prioritizes(station) => {
+      talks.prioritize(Set.of([station]), now)
+      expect send(post, "PRIORITY {station}") == "OK {status_text.lines(talks)[post]}"
     }
     :acknowledges(station) => {
       version = talks.next?.version else talks.running_version

@@ -66,7 +66,9 @@ pub type Negotiation {
   claim every method {
     (old self).leaves_repair_blocked() or not @leaves_repair_blocked()
   }
-  claim every method except [report, retire, revise] { identical(@network, old @network) }
+  claim every method except [report, prioritize, retire, revise] {
+    identical(@network, old @network)
+  }
   claim every method except [acknowledge, retire] { keeps_silences(old self, self, none) }
 
 pub Negotiation is store.Row
@@ -166,13 +168,16 @@ spec fn Negotiation.keeps_radios_on_air(self, now: FrameNumber) -> Bool {
   }
 }
 
-pub fn Negotiation.new(frame: Frame) -> Negotiation { Negotiation { frame } }
+pub fn Negotiation.new(frame: Frame, priority: Set<Station> = Set()) -> Negotiation {
+  Negotiation { frame, network: Network { priority } }
+}
 
 // The version that was acknowledged isn't the running one, or the one that's on its way.
 pub data Stale {}
 
 pub fn Negotiation.report(edit self, station: Station, report: Report, now: FrameNumber) {
   claim @network.reports.get(station) == report
+  claim @network.priority == old @network.priority
   claim keeps_other_reports(old @network, @network, station)
   claim gives_notice(old self, self, now)
 
@@ -193,6 +198,23 @@ pub fn Negotiation.report(edit self, station: Station, report: Report, now: Fram
   if @next is not none
       and @network.has_same_links(station, report)
       and @running.has_clash(network) {
+    proof same_links_same_clashes(@network, network, @running, @silence.stations)
+    @network = network
+  } else {
+    @revise(network, now)
+  }
+}
+
+// Replaces the list of priority stations. Like a new demand, that waits for a repair's switch.
+pub fn Negotiation.prioritize(edit self, stations: Set<Station>, now: FrameNumber) {
+  claim @network.priority == stations
+  claim identical(@network.reports, old @network.reports)
+  claim gives_notice(old self, self, now)
+  claim if old @next is some(was) and not is_clash_free(old @network, old @running) { @next == was }
+
+  if @network.priority == stations { return }
+  network = Network { ..@network, priority: stations }
+  if @next is not none and @running.has_clash(network) {
     proof same_links_same_clashes(@network, network, @running, @silence.stations)
     @network = network
   } else {
@@ -241,6 +263,10 @@ pub fn Negotiation.acknowledge(edit self, station: Station, version: Int, now: F
 pub fn Negotiation.retire(edit self, station: Station, now: FrameNumber) {
   claim not @network.reports.has(station) and @running.slots[station].is_empty()
   claim keeps_other_reports(old @network, @network, station)
+  claim every other in 0..station_count {
+    @network.priority.has(other) == (other != station and (old @network).priority.has(other))
+  }
+
   claim is_same_for_others(old @running, @running, station)
   claim keeps_silences(old self, self, station)
   claim @last_version >= old @last_version
@@ -259,6 +285,7 @@ pub fn Negotiation.retire(edit self, station: Station, now: FrameNumber) {
 
   var network = copy @network
   network.reports.swap_remove(station)
+  network.priority.swap_remove(station)
   @silence.end(station, now)
   @running.slots[station] = Set()
   if edit @next is some(next) { next.schedule.slots[station] = Set() }

@@ -107,6 +107,16 @@ test "a repair keeps its acknowledgments when only a demand changes, and not whe
   expect talks.network.reports.get(2) == told
 }
 
+test "a new priority list leaves a repair, an agreement and an offer that meets every need alone" {
+  var talks = two_apart()
+  talks.report(1, each(report(1, 8, [9]), report(2, 8)), 10)
+  talks.report(3, report(1, 6), 10)
+  for station in each([3], [1, 2, 3]) { talks.acknowledge(station, 4, 10) }
+  offer = talks.offer()
+  talks.prioritize(Set.of([2]), 11)
+  expect talks.offer() == offer and talks.network.priority == Set.of([2])
+}
+
 test "an offer is withdrawn, or stops waiting for a station, when the link behind it goes" {
   var talks = two_apart()
   talks.report(1, report(1, 8, [9]), 10)

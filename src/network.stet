@@ -1,4 +1,4 @@
-// What the stations have reported about the radio network.
+// What the stations and the post have reported about the radio network.
 
 pub const station_count = 256  // A radio's address is one byte.
 pub const max_slots = 1_024
@@ -11,7 +11,10 @@ pub const post: Station = 0
 
 pub data Report { demand: Demand, next_hop: Station, hears: Set<Station> }
 
-pub data Network { reports: Map<Station, Report> = Map() }
+pub data Network {
+  reports: Map<Station, Report> = Map(),
+  priority: Set<Station> = Set(),  // Their own packets come first. They needn't have reported.
+}
 
 pub fn Network.demand(self, station: Station) -> Demand { @reports.get(station)?.demand else 0 }
 

@@ -6,6 +6,7 @@ pub type Request =
   | acknowledge(version: Int)
   | status
   | post_hears(Set<Station>)
+  | prioritize(Set<Station>)
   | list
   | retire(Station)
 
@@ -23,7 +24,7 @@ pub fn Request.check(self, caller: Station) {
       if caller == post { fail Refusal.forbidden }
       if report.next_hop == caller or report.hears.has(caller) { fail Refusal.bad }
     }
-    :post_hears(stations) => {
+    :post_hears(stations) | :prioritize(stations) => {
       if caller != post { fail Refusal.forbidden }
       if stations.has(post) { fail Refusal.bad }
     }
@@ -50,9 +51,10 @@ pub fn parse(line: [u8]) -> Request {
     ["ACK", version] => :acknowledge(parse_number(version))
     ["STATUS"] => :status
     ["HEARS", stations] => :post_hears(parse_stations(stations))
+    ["PRIORITY", stations] => :prioritize(parse_stations(stations))
     ["LIST"] => :list
     ["RETIRE", station] => :retire(parse_station(station))
-    ["REPORT" | "ACK" | "STATUS" | "HEARS" | "LIST" | "RETIRE", ..] => fail Refusal.bad
+    ["REPORT" | "ACK" | "STATUS" | "HEARS" | "PRIORITY" | "LIST" | "RETIRE", ..] => fail Refusal.bad
     else => fail Refusal.unknown
   }
 }

@@ -20,6 +20,9 @@ test "a malformed request is refused" {
     "ACK",
     "ACK -1",
     "STATUS 1",
+    "PRIORITY",
+    "PRIORITY 256",
+    "PRIORITY 1 2",
   )
   expect parse(line) fails :bad
 }

@@ -41,9 +41,13 @@ pub fn lines(talks: Negotiation) -> List<Text> {
   }
 
   all[post] = summary(talks, running)
-  silent = talks.silence.stations.map(station => Int(station))
-  if not silent.is_empty() { all[post].add(" silent_stations={numbers(silent)}") }
+  all[post].add(optional_list("priority_stations", talks.network.priority))
+  all[post].add(optional_list("silent_stations", talks.silence.stations))
   all
+}
+
+fn optional_list(name: Str, stations: Set<Station>) -> Text {
+  if stations.is_empty() { "" } else { " {name}={numbers(stations.map(station => Int(station)))}" }
 }
 
 fn summary(talks: Negotiation, running: Assessment) -> Text {

@@ -98,12 +98,16 @@ fn greeting() -> Text {
 fn carry_out(caller: Station, line: [u8]) -> Request {
   claim if succeeds and result is not (:status | :list) { state.change returned _ }
 
-  // What's acknowledged, retired or reported is what the line says.
+  // What's acknowledged, retired, put first or reported is what the line says.
   claim before Negotiation.acknowledge(_, _, version, _) {
     protocol.parse returned :acknowledge(version)
   }
 
   claim before Negotiation.retire(_, station, _) { protocol.parse returned :retire(station) }
+  claim before Negotiation.prioritize(_, stations, _) {
+    protocol.parse returned :prioritize(stations)
+  }
+
   claim before Negotiation.report(_, _, report, _) {
     protocol.parse returned :report(report)
       or (report.demand == 0 and protocol.parse returned :post_hears(report.hears))
@@ -119,6 +123,7 @@ fn carry_out(caller: Station, line: [u8]) -> Request {
     :acknowledge(version) => state.change((talks, now) => {
       talks.acknowledge(caller, version, now) catch _ { fail Refusal.stale }
     })
+    :prioritize(stations) => state.change((talks, now) => talks.prioritize(stations, now))
     :retire(station) => state.change((talks, now) => talks.retire(station, now))
     :status | :list => {}
   }
