@@ -98,7 +98,7 @@ test "a schedule starts at its frame, once both stations have acknowledged it" {
     wait(Moment.from_ms(number(agreed, "from") * 4_000) - Clock.now() - 500ms)
     expect field(status(1), "slots") == "-"
     wait(500ms)
-    expect status(1) == "OK station=1 need=1 route=broken slots=0 short=0 clash=-"
+    expect status(1) == "OK station=1 need=1 route=broken slots=0 short=0 clash=- quota=0"
   })
 }
 
@@ -123,11 +123,11 @@ test "a new link's clash is repaired by moving one station" {
   with_server(() => {
     start_two()
     expect send(1, "REPORT send=1 to=8 hears=8,9")
-      == "OK station=1 need=1 route=broken slots=0 short=0 clash=0"
+      == "OK station=1 need=1 route=broken slots=0 short=0 clash=0 quota=0"
     expect field(send(2, "ACK 3"), "next_slots") == "1"
     wait(20s)
-    expect status(1) == "OK station=1 need=1 route=broken slots=0 short=0 clash=-"
-    expect status(2) == "OK station=2 need=1 route=broken slots=1 short=0 clash=-"
+    expect status(1) == "OK station=1 need=1 route=broken slots=0 short=0 clash=- quota=0"
+    expect status(2) == "OK station=2 need=1 route=broken slots=1 short=0 clash=- quota=0"
   })
 }
 
@@ -142,8 +142,8 @@ test "a station is sent each change to its status, and nothing else" {
     expect news(2).map(line => (field(line, "clash"), field(line, "phase"))) == [("0", "offered")]
     expect exchange(2, "ACK 3\n").size == 1
     wait(10m)
-    expect news(1) == ["NEWS station=1 need=1 route=broken slots=0 short=0 clash=-"]
-    expect news(2) == ["NEWS station=2 need=1 route=broken slots=1 short=0 clash=-"]
+    expect news(1) == ["NEWS station=1 need=1 route=broken slots=0 short=0 clash=- quota=0"]
+    expect news(2) == ["NEWS station=2 need=1 route=broken slots=1 short=0 clash=- quota=0"]
     expect news(3) == []
   })
 }
@@ -153,11 +153,11 @@ test "the post sees the whole network, and what it hears can make a clash" {
     start_two()
     sign_in([0])
     expect send(0, "LIST").lines() == [
-      "ROW station=1 need=1 route=broken slots=0 short=0 clash=-",
-      "ROW station=2 need=1 route=broken slots=0 short=0 clash=-",
+      "ROW station=1 need=1 route=broken slots=0 short=0 clash=- quota=0",
+      "ROW station=2 need=1 route=broken slots=0 short=0 clash=- quota=0",
       "ROW station=8 need=1 route=unreported slots=- short=1 clash=-",
       "ROW station=9 need=1 route=unreported slots=- short=1 clash=-",
-      "OK running=2 short_stations=8,9 clashing_stations=-",
+      "OK running=2 short_stations=8,9 clashing_stations=- limited_stations=1,2",
     ]
 
     summary = send(0, "HEARS 1,2")
@@ -173,7 +173,8 @@ test "the post retires a station that holds up a repair, and it can join again" 
     sign_in([0])
     _ = send(1, "REPORT send=1 to=8 hears=8,9")
     expect send(0, "RETIRE 0") == "ERR bad"
-    expect send(0, "RETIRE 2") == "OK running=2 short_stations=8 clashing_stations=-"
+    expect send(0, "RETIRE 2")
+      == "OK running=2 short_stations=8 clashing_stations=- limited_stations=1"
 
     rejoined = send(2, "REPORT send=1 to=9 hears=9")
     expect field(rejoined, "slots") == "-" and field(rejoined, "next_slots") == "1"
@@ -403,7 +404,7 @@ test "the post is sent news of a silence, which outlasts a power failure and a r
     expect send(1, "REPORT send=1 to=0 hears=0") == own
     expect status(0) == "{summary} silent_stations=1"
     _ = send(1, "ACK 1")
-    expect news(0).map(line => line.ends_with(" waiting_for=-")) == [true]
+    expect news(0).map(line => line.ends_with(" waiting_for=- limited_stations=1")) == [true]
   })
 }
 
@@ -417,10 +418,12 @@ fn reroute_ridge() {
   set_up_ridge()
   _ = send(3, "REPORT send=2 to=2 hears=2")
   pass_frames(7, answering: [2, 3])
-  expect field(status(0), "next") == "4" and status(0).ends_with(" waiting_for=1")
+  expect field(status(0), "next") == "4"
+    and status(0).ends_with(" waiting_for=1 limited_stations=2,3")
 
   pass_frames(3, answering: [2, 3])
-  expect field(status(0), "next") == "5" and status(0).ends_with(" waiting_for=- silent_stations=1")
+  expect field(status(0), "next") == "5"
+    and status(0).ends_with(" waiting_for=- limited_stations=2,3 silent_stations=1")
   pass_frames(4, answering: [2, 3])
 }
 
@@ -496,7 +499,7 @@ test "an offer that can't do without a silent station keeps its version and ackn
     _ = send(2, "REPORT send=4 to=0 hears=0")
     pass_frames(12, answering: [1])
     expect field(status(0), "next") == "2"
-    expect status(0).ends_with(" waiting_for=2 silent_stations=2")
+    expect status(0).ends_with(" waiting_for=2 limited_stations=2 silent_stations=2")
 
     line = status(1)
     expect field(line, "phase") == "acked" and field(line, "slots") == "0,1,2,3"
@@ -511,11 +514,34 @@ test "a repair is agreed while another station's demand keeps changing" {
     replies = [2, 1, 2].map(demand => send(5, "REPORT send={demand} to=0 hears=0"))
     expect field(send(3, "ACK 6"), "phase") == "acked"
     expect field(send(4, "ACK 6"), "phase") == "agreed"
-    expect replies[2] == "OK station=5 need=2 route=ok slots=4 short=1 clash=-"
+    expect replies[2] == "OK station=5 need=2 route=ok slots=4 short=1 clash=- quota=1"
 
     pass_frames(4, answering: [])
     expect status(0).starts_with("OK running=6 short_stations=5 clashing_stations=- next=7 ")
-    expect status(5).ends_with(" next_slots=4,5 next_short=0 next_clash=-")
+    expect status(5).ends_with(" next_slots=4,5 next_short=0 next_clash=- quota=1")
+  })
+}
+
+// ## Quotas and priority
+
+// Returns each station's quota, or "" if it isn't limited.
+fn quotas_of(stations: [Int]) -> List<Text> {
+  stations.map(station => field(status(station), "quota"))
+}
+
+test "quotas follow a report and the priority list at once, with no acknowledgment" {
+  with_frame(16, () => {
+    set_up_ridge()
+    reply = send(1, "REPORT send=3 to=0 hears=0")
+    expect ["need", "short", "next"].map(name => number(reply, name)) == [5, 2, 4]
+    expect reply.ends_with(" quota=1") and quotas_of([3]) == [""]
+
+    expect field(send(0, "PRIORITY 1"), "next") == "4"
+    expect news(3).map(line => (field(line, "short"), field(line, "quota"))) == [("0", "0")]
+    expect quotas_of([1]) == [""]
+
+    pass_frames(5, answering: [1, 2, 3])
+    expect status(0) == "OK running=4 short_stations=- clashing_stations=- priority_stations=1"
   })
 }
 
@@ -575,7 +601,7 @@ test "whatever fails, a confirmed acknowledgment is kept, and nothing starts wit
     start([])
     reconnect([1])
     line = status(1)
-    has_started = line == "OK station=1 need=4 route=ok slots=2,3 short=2 clash=-"
+    has_started = line == "OK station=1 need=4 route=ok slots=2,3 short=2 clash=- quota=2"
     is_waiting = field(line, "slots") == "0,1,2,3" and field(line, "phase") == "acked"
     expect has_started or (is_waiting and not reply.starts_with("OK"))
   })
@@ -589,7 +615,7 @@ test "whatever fails as its frame comes, an agreed schedule starts" {
 
     wait(2s)
     reconnect([1])
-    expect status(1) == "OK station=1 need=1 route=broken slots=0 short=0 clash=-"
+    expect status(1) == "OK station=1 need=1 route=broken slots=0 short=0 clash=- quota=0"
   })
 }
 
@@ -612,7 +638,7 @@ test "a clock that's set back doesn't undo a switch" {
     start_two()
     scenarios.move_clock(-1h)
     wait(5s)
-    expect status(1) == "OK station=1 need=1 route=broken slots=0 short=0 clash=-"
+    expect status(1) == "OK station=1 need=1 route=broken slots=0 short=0 clash=- quota=0"
   })
 }
 

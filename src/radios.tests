@@ -4,6 +4,7 @@ import ./examples { report }
 import ./frame { Frame }
 import ./negotiation { Negotiation, Stale }
 import ./status
+import ./network
 
 type Member = Int where 1 <= it <= 5
 type Peer = Int where 0 <= it <= 7  // This includes the post, and two stations that never call.
@@ -19,6 +20,7 @@ type Step =
   | all_acknowledge  // Each hears the offer and answers, and then hears no more.
   | frames_pass(Frames)
   | post_hears(Peer)  // The post itself stands for nobody.
+  | prioritizes(Set<Member>)
   | retires(station: Member)
 
 type Steps = List<Step> where it.size <= 64
@@ -62,6 +64,7 @@ type Hillside {
   now: Int = 0,
   radios: List<Radio> = List.filled(6, Radio {}),
   told: Map<Int, Told> = Map(),
+  priority: Set<Int> = Set(),
   running: Slots = List.filled(8, List<Int>()),
   running_version: Int = 0,
   offer: Offer? = none,
@@ -101,9 +104,17 @@ fn Hillside.play(edit self, step: Step) {
       @talks.report(0, report(0, 0, if hears == 0 { [] } else { [hears] }), @now)
       @judge()
     }
+    :prioritizes(stations) => {
+      repair = if @has_clash(@running) { @offer } else { none }
+      @priority = Set.of(stations.map(station => Int(station)))
+      @talks.prioritize(Set.of(stations.map(station => network.Station(station))), @now)
+      @judge()
+      if repair is not none { expect @offer == repair }
+    }
     :retires(station) => {
       @radios[station] = Radio {}  // The operator vouches that it's off the air.
       @told.swap_remove(station)
+      @priority.swap_remove(station)
       @running[station] = []
       @silent.swap_remove(station)
       if edit @offer is some(offer) { offer.slots[station] = [] }
@@ -174,6 +185,7 @@ fn Hillside.judge(edit self) {
   if waiting.any(station => @silent.has(station)) { @expect_nobody_held_up() }
   @expect_silent_left_alone()
   @expect_true_lines()
+  @expect_true_quotas()
   @expect_all_slots_usable()
 }
 
@@ -330,6 +342,62 @@ fn Hillside.expect_true_lines(self) {
       if prefix == "next_" and field(lines[a], "phase") != "agreed" { expect clashing == [] }
     }
   }
+}
+
+// The stations that send a packet from this one, or none if it wouldn't reach the post.
+fn Hillside.route(self, source: Int) -> List<Int>? {
+  var senders = List<Int>(), at = source
+  while at != 0 {
+    if senders.has(at) { return none }
+    senders.push(at)
+    at = (try @told.get(at)).next_hop
+  }
+
+  senders
+}
+
+// Deals the quotas by the ticket's words, and returns them with each station's unspent slots.
+fn Hillside.deal(self, slots: Slots) -> (List<Int>, List<Int>) {
+  var quotas = List.filled(8, 0), unspent = slots.map(own => Int(own.size))
+  loop {
+    var able = List<(Bool, Int, Int, Int)>()
+    for source, told in @told {
+      route = @route(source) else continue
+      if quotas[source] < told.demand and route.all(at => unspent[at] > 0) {
+        able.push((not @priority.has(source), quotas[source], -route.size, source))
+      }
+    }
+
+    (_, _, _, first) = able.min() else return (quotas, unspent)
+    quotas[first] += 1
+    for at in @route(first) else [] { unspent[at] -= 1 }
+  }
+}
+
+fn Hillside.expect_true_quotas(self) {
+  (quotas, _) = @deal(@running)
+  limited = [1, 2, 3, 4, 5].filter(at => quotas[at] < (@told.get(at)?.demand else 0))
+  for at in 1..=7 {
+    if limited.has(at) {
+      expect @lines[at].ends_with(" quota={quotas[at]}")
+    } else {
+      expect not @lines[at].contains("quota")
+    }
+  }
+
+  var ending = ""
+  for (name, list) in [
+    ("priority", @priority.keys()),
+    ("limited", limited),
+    ("silent", @silent.keys()),
+  ] {
+    expect @lines[0].contains(" {name}_stations=") == not list.is_empty()
+    if not list.is_empty() {
+      ending.add(" {name}_stations={list.sorted().map(at => "{at}").join(",")}")
+    }
+  }
+
+  expect @lines[0].ends_with(ending)
 }
 
 // Once the reports stop, it takes two switches at most to come to rest with no clash. With silent

@@ -1,6 +1,7 @@
 // What each station is told about itself. README.md explains the fields.
 import ./negotiation { Negotiation, Proposal }
 import ./network { Network, post, Station, station_count }
+import ./quota
 import ./schedule { Schedule }
 import ./traffic
 
@@ -40,8 +41,16 @@ pub fn lines(talks: Negotiation) -> List<Text> {
     }
   }
 
+  var limited = Set<Station>()
+  for station, packets in quota.deal(talks.network, talks.running).packets {
+    if packets == talks.network.demand(station) { continue }
+    limited.add(station)
+    all[station].add(" quota={packets}")
+  }
+
   all[post] = summary(talks, running)
   all[post].add(optional_list("priority_stations", talks.network.priority))
+  all[post].add(optional_list("limited_stations", limited))
   all[post].add(optional_list("silent_stations", talks.silence.stations))
   all
 }

@@ -7,8 +7,8 @@ test "a relay's shortfall is exact, before and after a switch" {
   talks.report(2, report(2, 1), 0)
   talks.acknowledge(2, 2, 0)
   expect lines(talks)[1..4] == [
-    "station=1 need=3 route=ok slots=- short=3 clash=- next=2 phase=offered from=4 next_slots=0,2 next_short=1 next_clash=-",
-    "station=2 need=2 route=ok slots=- short=2 clash=- next=2 phase=acked from=4 next_slots=1,3 next_short=0 next_clash=-",
+    "station=1 need=3 route=ok slots=- short=3 clash=- next=2 phase=offered from=4 next_slots=0,2 next_short=1 next_clash=- quota=0",
+    "station=2 need=2 route=ok slots=- short=2 clash=- next=2 phase=acked from=4 next_slots=1,3 next_short=0 next_clash=- quota=0",
     "station=3 need=0 route=unreported slots=- short=0 clash=-",
   ]
 
@@ -33,7 +33,7 @@ test "a demand that waits for a repair shows at once as a shortfall" {
   talks.report(1, report(1, 8, [9]), 4)
   talks.report(2, report(3, 9), 4)
   expect lines(talks)[2]
-    == "station=2 need=3 route=broken slots=0 short=2 clash=0 next=3 phase=offered from=8 next_slots=1 next_short=2 next_clash=-"
+    == "station=2 need=3 route=broken slots=0 short=2 clash=0 next=3 phase=offered from=8 next_slots=1 next_short=2 next_clash=- quota=0"
 }
 
 test "a clash in an agreed or running schedule is shown to both sides" {
@@ -43,7 +43,7 @@ test "a clash in an agreed or running schedule is shown to both sides" {
   for station in [1, 2] { talks.acknowledge(station, 2, 0) }
   talks.report(1, report(1, 8, [9]), 1)
   for line in lines(talks)[1..3] {
-    expect line.ends_with("phase=agreed from=4 next_slots=0 next_short=0 next_clash=0")
+    expect line.ends_with("phase=agreed from=4 next_slots=0 next_short=0 next_clash=0 quota=0")
   }
 
   talks.advance(4)

@@ -27,6 +27,11 @@ pub fn route(network: Network, source: Station) -> List<Station> {
   senders
 }
 
+// Returns each station's route.
+pub fn routes(network: Network) -> List<List<Station>> {
+  List.filled_by(station_count, source => route(network, source))
+}
+
 pub fn reaches_post(network: Network, source: Station) -> Bool {
   last = route(network, source).last() else return true
   network.next_hop(last) == post
