@@ -46,6 +46,14 @@ pub fn Board.give(edit self, station: Station, slot: Slot) {
   @count_users(station, slot, 1)
 }
 
+pub fn Board.give_all(edit self, schedule: Schedule) {
+  proved require fits_frame(schedule, @slot_count)
+
+  for station in 0..station_count {
+    for slot in schedule.slots[station] { @give(station, slot) }
+  }
+}
+
 pub fn Board.release(edit self, station: Station, slot: Slot) {
   require @schedule.slots[station].has(slot)
 
@@ -82,6 +90,23 @@ pub fn Board.is_free(self, station: Station, slot: Slot) -> Bool { @users[statio
 pub fn Board.first_free(self, station: Station) -> Slot? {
   if @free_counts[station] == 0 { return none }
   Slot(@users[station].find(0) else panic("free_counts is in step with users"))
+}
+
+// Of the station's free slots, returns the earliest that has the fewest users on another board.
+pub fn Board.least_used_free(self, station: Station, other: Board) -> Slot {
+  (users, other_users) = (@users[station], other.users[station])
+  var best = @first_free(station) else panic("the station has a free slot")
+  for slot in best..@slot_count {
+    if other_users[best] == 0 { break }
+    if users[slot] == 0 and other_users[slot] < other_users[best] { best = slot }
+  }
+
+  best
+}
+
+// Returns the station's rivals that have this slot.
+pub fn Board.holders_near(self, station: Station, slot: Slot) -> List<Station> {
+  @rivals[station].filter(rival => @schedule.slots[rival].has(slot))
 }
 
 // How many rivals also have this slot of the station's.

@@ -3,6 +3,8 @@
 import ./board { Board }
 import ./network { Network, Station, station_count }
 import ./schedule { fits_frame, is_clash_free, Schedule, Slot, SlotCount }
+import ./sharing { Sharing }
+import ./traffic
 
 // Planning again from the result, for the same network, changes nothing. The negotiation relies on
 // that to come to rest. The `fixed` stations keep their slots, so they mustn't clash with each
@@ -18,7 +20,7 @@ pub fn plan(
   claim is_clash_free(network, result)
   claim every station in fixed { result.slots[station] == running.slots[station] }
 
-  planned = improve(network, slot_count, running, running.on_air(), fixed)
+  planned = improve(network, slot_count, running, running, fixed)
   if planned.has_clash(network) { panic("the planner left a clash") }
   if running.changed_by(planned).has_any(fixed) { panic("the planner moved a fixed station") }
   planned
@@ -35,38 +37,78 @@ pub fn can_improve(
 ) -> Bool {
   proved require fits_frame(offer, slot_count)
 
-  improve(network, slot_count, offer, running.on_air(), fixed) != offer
+  improve(network, slot_count, offer, running, fixed) != offer
 }
 
 fn improve(
   network: Network,
   slot_count: SlotCount,
   start: Schedule,
-  on_air: Set<Station>,
+  running: Schedule,
   fixed: Set<Station>,
 ) -> Schedule {
   proved require fits_frame(start, slot_count)
   claim fits_frame(result, slot_count)
 
   var empty = Board(network, slot_count)
+  is_hopeless = fixed.any(station => {
+    start.slots[station].size < empty.wants[station] and traffic.reaches_post(network, station)
+  })
+
   for station in fixed { empty.fix(station, start.slots[station].size) }
-  var board = copy empty
-  board.on_air = on_air
-  adjusted = adjust(board, start)
-  if adjusted.short_stations().is_empty() { return adjusted.schedule }
+  if is_hopeless { return share(network, empty, start, running) }
+  if meet_needs(empty, start, start.on_air()) is some(adjusted) { return adjusted }
 
   // Starting over moves many stations, so it's only worth it if that ends every shortfall.
-  afresh = adjust(empty, start.only(fixed))
-  if afresh.short_stations().is_empty() { afresh.schedule } else { adjusted.schedule }
+  if meet_needs(empty, start.only(fixed), Set()) is some(afresh) { return afresh }
+
+  // The next plan would start from the shared schedule, so it mustn't find more there.
+  shared = share(network, empty, start, running)
+  if shared == start { shared } else { meet_needs(empty, shared, shared.on_air()) else shared }
+}
+
+// Returns a schedule in which each station has all that it wants, if small changes lead to one.
+fn meet_needs(take board: Board, start: Schedule, take on_air: Set<Station>) -> Schedule? {
+  proved require fits_frame(start, board.slot_count)
+
+  board.on_air = on_air
+  adjusted = adjust(board, start)
+  if adjusted.short_stations().is_empty() { adjusted.schedule } else { none }
+}
+
+// Deals the slots to whole routes, again and again until that makes the quotas no fairer.
+fn share(network: Network, empty: Board, start: Schedule, running: Schedule) -> Schedule {
+  sharing = Sharing(network, running, empty.fixed)
+  has_clash = start.has_clash_among(network, sharing.served.union(empty.fixed))
+  var dealt = if has_clash or sharing.trim(start) != start {
+    sharing.deal(empty, start)
+  } else {
+    start
+  }
+
+  loop {
+    best = share_leftovers(empty, sharing, dealt, running)
+    dealt = sharing.deal(empty, best)
+    if sharing.rank(dealt) <= sharing.rank(best) { return best }
+  }
+}
+
+// Stations with broken routes share what the whole routes leave, in proportion to need.
+fn share_leftovers(
+  take board: Board,
+  sharing: Sharing,
+  dealt: Schedule,
+  running: Schedule,
+) -> Schedule {
+  for station in sharing.served { board.fix(station, dealt.slots[station].size) }
+  board.on_air = running.on_air()
+  adjust(board, dealt).schedule
 }
 
 fn adjust(take board: Board, running: Schedule) -> Board {
   proved require fits_frame(running, board.slot_count)
 
-  for station in 0..station_count {
-    for slot in running.slots[station] { board.give(station, slot) }
-  }
-
+  board.give_all(running)
   for station in 0..station_count { release_surplus(edit board, station) }
   release_clashes(edit board, running)
   fill(edit board, running)
@@ -137,7 +179,7 @@ fn gain_slot(edit board: Board, running: Schedule, station: Station) -> Bool {
     else return false
 
   // These rivals share the slot, so they're far apart, and one's move can't block another's.
-  for rival in board.rivals[station].filter(rival => board.schedule.slots[rival].has(slot)) {
+  for rival in board.holders_near(station, slot) {
     if free_slot(board, running, rival) is some(other) { board.give(rival, other) }
     board.release(rival, slot)
   }

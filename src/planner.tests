@@ -1,6 +1,6 @@
 import random
 import ./examples { chain, network_of, report, schedule_of }
-import ./traffic
+import ./quota
 
 fn counts(schedule: Schedule, stations: Int) -> List<Int> {
   List.filled_by(stations, i => schedule.slots[i + 1].size)
@@ -63,9 +63,10 @@ test "the plan starts over if only that ends a shortfall" {
   expect counts(plan(line, 2, running), 5) == [1, 1, 1, 1, 1]
 }
 
-test "a full frame is shared in proportion to need, even with a newcomer" {
-  star = network_of([(1, report(16, 0)), (2, report(8, 0))])
-  expect counts(plan(star, 6, schedule_of([(1, [0, 1, 2, 3, 4, 5])])), 2) == [4, 2]
+test "a full frame is shared equally by whole routes, and in proportion to need by broken ones" {
+  (next_hop, shares) = each((0, [3, 3]), (9, [4, 2]))
+  star = network_of([(1, report(16, next_hop)), (2, report(8, next_hop))])
+  expect counts(plan(star, 6, schedule_of([(1, [0, 1, 2, 3, 4, 5])])), 2) == shares
 }
 
 test "nobody loses its only slot to a newcomer" {
@@ -76,15 +77,30 @@ test "nobody loses its only slot to a newcomer" {
 
 test "a station that gives way in a clash gets the last free slot before a newcomer does" {
   newcomer = each(1, 4)
-  bridged = network_of([(2, report(1, 8)), (3, report(1, 9)), (newcomer, report(1, 0, [2, 3]))])
-  expect plan(bridged, 2, schedule_of([(2, [0]), (3, [0])])) == schedule_of([(2, [0]), (3, [1])])
+  bridged = network_of([(2, report(1, 8)), (3, report(1, 9)), (newcomer, report(1, 7, [2, 3]))])
+  running = schedule_of([(2, [0]), (3, [0])])
+  expect plan(bridged, 2, running) == schedule_of([(2, [0]), (3, [1])])
+
+  star = network_of([(2, report(1, 0)), (3, report(1, 0)), (newcomer, report(1, 0))])
+  expect plan(star, 2, running) == schedule_of([(2, [0]), (3, [1])])
+}
+
+test "priority, or a whole route against a broken one, takes a station's last slot" {
+  (next_hop, priority) = each((0, Set.of([Station(2)])), (9, Set.of([Station(1)])))
+  pair = Network { ..network_of([(1, report(1, next_hop, [2])), (2, report(1, 0))]), priority }
+  expect plan(pair, 1, schedule_of([(1, [0])])) == schedule_of([(2, [0])])
+}
+
+test "a fixed relay's own packet keeps its slot, so a newcomer behind it gets none" {
+  running = schedule_of([(1, [0])])
+  expect plan(chain([1, 1]), 8, running, Set.of([1])) == running
 }
 
 test "a fixed station keeps its spare slots, and the others share the rest" {
   star = network_of([(1, report(1, 0)), (2, report(4, 0)), (3, report(2, 0))])
   running = schedule_of([(1, [0, 1, 2]), (3, [3, 4])])
   planned = plan(star, 6, running, Set.of([1]))
-  expect planned.slots[1] == running.slots[1] and counts(planned, 3) == [3, 2, 1]
+  expect planned.slots[1] == running.slots[1] and counts(planned, 3) == [3, 1, 2]
 }
 
 test "a station gives way to a fixed one, even if that costs its last slot" {
@@ -162,7 +178,29 @@ test "with room in the frame, every need is met, and a new link moves two statio
   expect running.changed_by(planned).size <= if running.has_clash(network) { 2 } else { 0 }
 }
 
-test "a station is short only if no slot is free, and silent only if each is a rival's last" (
+// A whole route that's limited has a hop without room for it, even with the broken routes left out.
+// And its stations have no slot that the quotas wouldn't spend.
+fn expect_whole_routes_served(
+  network: Network,
+  slot_count: SlotCount,
+  planned: Schedule,
+  fixed: Set<Station> = Set(),
+) {
+  (quotas, rivals) = (quota.deal(network, planned), network.rivals())
+  whole = network.reports.keys().filter(station => traffic.reaches_post(network, station))
+  for source in whole {
+    expect fixed.has(source) or planned.slots[source].size == quotas.spent[source]
+    if quotas.packets[source] == network.demand(source) { continue }
+    route = traffic.route(network, source)
+    expect route.any(hop => {
+      if fixed.has(hop) { return quotas.spent[hop] == planned.slots[hop].size }
+      near = rivals[hop].keys().filter(at => whole.has(at) or fixed.has(at)) + [hop]
+      slot_count - Set.of(near.flat_map(at => planned.slots[at].keys())).size < route.size
+    })
+  }
+}
+
+test "a station is short only for lack of room, and off the air only if it has to be" (
   first: List<Sample>,
   later: List<Sample>,
   slot_count: SmallFrame,
@@ -173,14 +211,18 @@ test "a station is short only if no slot is free, and silent only if each is a r
   network.apply(later)
   planned = plan(network, slot_count, running)
 
+  expect_whole_routes_served(network, slot_count, planned)
   (needs, rivals) = (traffic.needs(network), network.rivals())
   for station, _ in network.reports {
     own = planned.slots[station]
-    if own.size == needs[station] { continue }
+    if own.size == needs[station] or traffic.reaches_post(network, station) { continue }
     for slot in 0..slot_count {
       holders = rivals[station].filter(rival => planned.slots[rival].has(slot))
       expect own.has(slot) or not holders.is_empty()
-      expect not own.is_empty() or holders.any(holder => planned.slots[holder].size == 1)
+      expect not own.is_empty()
+        or holders.any(
+          holder => planned.slots[holder].size == 1 or traffic.reaches_post(network, holder)
+        )
     }
   }
 }
@@ -199,6 +241,7 @@ test "a plan around fixed stations leaves them alone, wastes no slot, and is at 
   if running.has_clash_among(network, stations) { return }
   planned = plan(network, slot_count, running, stations)
 
+  expect_whole_routes_served(network, slot_count, planned, stations)
   (needs, rivals) = (traffic.needs(network), network.rivals())
   for station, _ in network.reports {
     own = planned.slots[station]
@@ -206,6 +249,7 @@ test "a plan around fixed stations leaves them alone, wastes no slot, and is at 
       expect own == running.slots[station]
     } else if own.size != needs[station] {
       expect own.size < needs[station]
+      if traffic.reaches_post(network, station) { continue }
       for slot in 0..slot_count {
         expect own.has(slot) or rivals[station].any(rival => planned.slots[rival].has(slot))
       }
@@ -218,7 +262,7 @@ test "a plan around fixed stations leaves them alone, wastes no slot, and is at 
 
 type TinyFrame = Int where 1 <= it <= 3
 
-test "a station loses all of its slots only to others that were on the air" (
+test "a station loses all of its slots only to others that were on the air, or to a whole route" (
   samples: List<Sample>,
   on_air: List<(Near, Few)>,
   slot_count: TinyFrame,
@@ -229,12 +273,20 @@ test "a station loses all of its slots only to others that were on the air" (
   planned = plan(network, slot_count, running)
 
   (needs, rivals) = (traffic.needs(network), network.rivals())
+  had = quota.deal(network, running).packets
   for station, _ in network.reports {
     if needs[station] == 0 or running.slots[station].is_empty() { continue }
     if not planned.slots[station].is_empty() { continue }
     earlier = rivals[station].filter(rival => not running.slots[rival].is_empty())
-    for slot in 0..slot_count {
-      expect earlier.any(rival => planned.slots[rival].keys() == [Slot(slot)])
+    if not traffic.reaches_post(network, station) {
+      whole = rivals[station].filter(rival => traffic.reaches_post(network, rival))
+      for slot in 0..slot_count {
+        expect earlier.any(rival => planned.slots[rival].keys() == [Slot(slot)])
+          or whole.any(rival => planned.slots[rival].has(slot))
+      }
+    } else if had[station] > 0 and network.next_hop(station) == 0 {
+      // The station had a quota and needs just one slot, so no newcomer can have been put there.
+      for slot in 0..slot_count { expect earlier.any(rival => planned.slots[rival].has(slot)) }
     }
   }
 }
@@ -311,7 +363,7 @@ test "in a full frame, most new links move two stations at most, and a few move 
     running.changed_by(plan(linked, slot_count, running)).size
   })
 
-  expect moved.count(count => count <= 2) == 169 and moved.max() == 9
+  expect moved.count(count => count <= 2) == 166 and moved.max() == 12
 }
 
 test "in a full frame, a new link can move nearly everyone, to spare them a shortfall" {

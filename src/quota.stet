@@ -39,11 +39,16 @@ fn Quotas.deal_among(edit self, network: Network, schedule: Schedule, group: [St
     for source in round {
       if @packets[source] == network.demand(source) { continue }
       if routes[source].any(relay => @spent[relay] == schedule.slots[relay].size) { continue }
-      @packets[source] += 1
-      for relay in routes[source] { @spent[relay] += 1 }
+      @add(source, routes[source])
       next_round.push(source)
     }
 
     round = next_round
   }
+}
+
+// Counts one more packet from the source, which spends a slot at each station of its route.
+pub fn Quotas.add(edit self, source: Station, route: [Station]) {
+  @packets[source] += 1
+  for relay in route { @spent[relay] += 1 }
 }

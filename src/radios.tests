@@ -71,7 +71,9 @@ type Hillside {
   newest_version: Int = 0,
   frames_owed: Map<Int, Int> = Map(),  // How many have begun since a station was first waited for.
   silent: Set<Int> = Set(),
-  return_frame: Int? = none,   // When a silent station last came back.
+  return_frame: Int? = none,  // When a silent station last came back.
+  // A demand or the priority list has changed since this repair's plan.
+  is_held_back: Bool = false,
   left_out: Set<Int> = Set(),  // These needed nothing when this repair was planned.
 }
 
@@ -87,6 +89,7 @@ fn Hillside.play(edit self, step: Step) {
       is_same = @told.get(station) is some(was) and was.next_hop == next_hop and was.hears == hears
       repair = if is_same and @has_clash(@running) { @offer } else { none }
       if repair is not none {
+        @is_held_back = true
         @left_out.extend([1, 2, 3, 4, 5].filter(at => @need(at) == 0))
       }
 
@@ -106,6 +109,7 @@ fn Hillside.play(edit self, step: Step) {
     }
     :prioritizes(stations) => {
       repair = if @has_clash(@running) { @offer } else { none }
+      if repair is not none { @is_held_back = true }
       @priority = Set.of(stations.map(station => Int(station)))
       @talks.prioritize(Set.of(stations.map(station => network.Station(station))), @now)
       @judge()
@@ -211,6 +215,8 @@ fn Hillside.follow_offer(edit self) {
     expect version > @newest_version and slots != @running
     @newest_version = version
     @left_out.clear()
+    @is_held_back = false
+    @expect_nothing_wasted(slots)
   }
 
   expect slots == offer.slots
@@ -270,15 +276,36 @@ fn Hillside.has_clash(self, slots: Slots) -> Bool {
   }
 }
 
-// A station on the air is silenced only if each slot is the last of one near it that's on the air.
+// A station whose route is broken is silenced only if each slot goes to a whole route, or is the
+// last of one near it that's on the air. A station that has a quota doesn't lose it all to an equal
+// that has none, and that needs a slot at each of the same hops.
 fn Hillside.expect_nobody_displaced(self, slots: Slots) {
   on_air = [1, 2, 3, 4, 5].filter(at => not @running[at].is_empty())
-  for station in on_air.filter(
-    at => slots[at].is_empty() and @need(at) > 0 and not @left_out.has(at)
-  ) {
+  whole = [1, 2, 3, 4, 5].filter(at => @route(at) is not none)
+  for station in on_air.filter(at => {
+    slots[at].is_empty() and @need(at) > 0 and not @left_out.has(at) and not whole.has(at)
+  }) {
     for slot in 0..@talks.frame.slot_count {
       expect on_air.any(other => slots[other] == [slot] and @are_near(station, other))
+        or whole.any(other => slots[other].has(slot) and @are_near(station, other))
     }
+  }
+
+  if @is_held_back { return }
+  (had, has) = (@deal(@running).0, @deal(slots).0)
+  for loser in whole.filter(at => had[at] > 0 and has[at] == 0) {
+    for gainer in whole.filter(at => had[at] == 0 and has[at] > 0) {
+      is_equal = @priority.has(loser) == @priority.has(gainer)
+      expect not (is_equal and (@route(gainer) else []).has(loser))
+    }
+  }
+}
+
+// Unless it's silent, a station with a whole route is offered only slots that the quotas spend.
+fn Hillside.expect_nothing_wasted(self, slots: Slots) {
+  (_, unspent) = @deal(slots)
+  for at in 1..=5 {
+    expect unspent[at] == 0 or @route(at) is none or @silent.has(at)
   }
 }
 
@@ -289,19 +316,59 @@ fn Hillside.expect_nobody_held_up(self) {
   if @has_clash(of_silent) or @return_frame == @now { return }
 
   expect not @has_clash(@running)
-  for station in [1, 2, 3, 4, 5].filter(at => @told.has(at) and not @silent.has(at)) {
+  @expect_nothing_wasted(@running)
+  for station in [1, 2, 3, 4, 5].filter(at => @told.has(at)) {
+    if @route(station) is some(route) {
+      @expect_no_room_for(station, route)
+      continue
+    }
+
     own = @running[station]
-    if own.size == @need(station) { continue }
+    if own.size == @need(station) or @silent.has(station) { continue }
     expect own.size < @need(station)
 
-    // Each slot that it lacks is a silent station's, or would leave its holder no better off.
+    // Each slot that it lacks is a silent station's or a whole route's, or would leave its holder
+    // no better off.
     for slot in 0..@talks.frame.slot_count {
       holders = [1, 2, 3, 4, 5].filter(at => @running[at].has(slot) and @are_near(station, at))
       expect own.has(slot) or holders.any(at => {
-        @silent.has(at) or (@running[at].size - 1) * @need(station) <= own.size * @need(at)
+        @silent.has(at)
+          or @route(at) is not none
+          or (@running[at].size - 1) * @need(station) <= own.size * @need(at)
       })
     }
   }
+}
+
+// If the source is limited, some hop has too few slots left for one more of its packets, counting
+// only the silent stations' slots and the packets that come no later in the order.
+fn Hillside.expect_no_room_for(self, source: Int, route: [Int]) {
+  (quotas, _) = @deal(@running)
+  if quotas[source] == @told.get(source)?.demand { return }
+  var used = List.filled(8, 0)
+  for other in 1..=5 {
+    earlier = match (@priority.has(other), @priority.has(source)) {
+      (true, false) => quotas[other]
+      (false, true) => 0
+      else => min(quotas[other], quotas[source] + 1)
+    }
+
+    for at in @route(other) else [] { used[at] += earlier }
+  }
+
+  expect route.any(hop => {
+    if @silent.has(hop) { return used[hop] == @running[hop].size }
+    near = [1, 2, 3, 4, 5].filter(at => at == hop or @are_near(hop, at))
+    taken = near.sum(at => {
+      if @silent.has(at) {
+        @running[at].size
+      } else {
+        used[at] + if route.has(at) { 1 } else { 0 }
+      }
+    })
+
+    taken > @talks.frame.slot_count
+  })
 }
 
 fn Hillside.expect_silent_left_alone(self) {

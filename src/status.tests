@@ -8,7 +8,7 @@ test "a relay's shortfall is exact, before and after a switch" {
   talks.acknowledge(2, 2, 0)
   expect lines(talks)[1..4] == [
     "station=1 need=3 route=ok slots=- short=3 clash=- next=2 phase=offered from=4 next_slots=0,2 next_short=1 next_clash=- quota=0",
-    "station=2 need=2 route=ok slots=- short=2 clash=- next=2 phase=acked from=4 next_slots=1,3 next_short=0 next_clash=- quota=0",
+    "station=2 need=2 route=ok slots=- short=2 clash=- next=2 phase=acked from=4 next_slots=1 next_short=1 next_clash=- quota=0",
     "station=3 need=0 route=unreported slots=- short=0 clash=-",
   ]
 

@@ -1,0 +1,165 @@
+// Shares out a frame that can't meet every need. Slots are given a whole route at a time, so that
+// no packet is sent only to die at a relay.
+import ./board { Board }
+import ./network { Network, Station, station_count }
+import ./quota { Quotas }
+import ./schedule { fits_frame, Schedule, Slot }
+import ./traffic
+
+// What stays the same while a plan is being made.
+pub type Sharing {
+  network: Network,
+  routes: List<List<Station>>,
+  groups: List<List<Station>>,  // The priority stations that have packets, and then the others.
+  old_quotas: List<Size>,  // By the running schedule.
+  pub readonly served: Set<Station>,  // Those whose route is `ok`, and that aren't fixed.
+}
+
+pub fn Sharing.new(network: Network, running: Schedule, fixed: Set<Station>) -> Sharing {
+  whole = network.reports.keys().filter(station => traffic.reaches_post(network, station))
+  Sharing {
+    network,
+    routes: traffic.routes(network),
+    groups: [quota.sources(network, is_priority: true), quota.sources(network, is_priority: false)],
+    old_quotas: quota.deal(network, running).packets,
+    served: Set.of(whole).difference(fixed),
+  }
+}
+
+// Of two schedules, the one with the greater rank is the fairer. For the priority stations and then
+// the others, it has how many have kept a packet, and then their quotas, from the smallest up.
+pub fn Sharing.rank(self, schedule: Schedule) -> List<Size> {
+  packets = quota.deal(@network, schedule).packets
+  @groups.flat_map(group => {
+    kept: Size = group.count(source => @old_quotas[source] > 0 and packets[source] > 0)
+    [kept] + group.map(source => packets[source]).sorted()
+  })
+}
+
+// Returns the schedule without the served stations' slots that no quota would spend.
+pub fn Sharing.trim(self, take schedule: Schedule) -> Schedule {
+  spent = quota.deal(@network, schedule).spent
+  for station in @served {
+    for slot in schedule.slots[station].keys().sorted()[spent[station]..] {
+      schedule.slots[station].swap_remove(slot)
+    }
+  }
+
+  schedule
+}
+
+// Deals the served stations' slots again, keeping as close to `start` as it can. The other stations
+// are left as they were, but only the fixed ones are kept clear of.
+pub fn Sharing.deal(self, empty: Board, start: Schedule) -> Schedule {
+  var dealer = Dealer(empty, start, quota.deal(@network, start).packets)
+  for group in @groups {
+    // A station that has a quota keeps one packet before a station with none gets any.
+    dealer.raise(@routes, group.filter(source => @old_quotas[source] > 0), 0)
+
+    var round = copy group, level = 0
+    while not round.is_empty() {
+      dealer.raise(@routes, round, level)
+      level += 1
+      round.retain(at => dealer.quotas.packets[at] == level and level < @network.demand(at))
+    }
+  }
+
+  var dealt = copy start
+  for station in @served { dealt.slots[station] = dealer.board.schedule.slots[station] }
+
+  // The quotas break their ties in another order, which can leave a slot unspent.
+  @trim(dealt)
+}
+
+// A deal that's under way.
+type Dealer {
+  board: Board,  // It has the slots of the packets so far, and of the fixed stations.
+  quotas: Quotas = Quotas {},
+  start: Board,
+  start_slots: List<List<Slot>>,  // Each station's, in order.
+  start_quotas: List<Size>,
+}
+
+fn Dealer.new(empty: Board, start: Schedule, take start_quotas: List<Size>) -> Dealer {
+  start_slots = start.slots.map(slots => slots.keys().sorted())
+  var dealer = Dealer { board: empty, start: empty, start_slots, start_quotas }
+  dealer.board.give_all(start.only(empty.fixed))
+  dealer.start.give_all(start)
+  dealer
+}
+
+// Tries one more packet for each source that has `level` of them. Packets that already get through
+// go first, so a tie leaves slots where they are.
+fn Dealer.raise(edit self, routes: [List<Station>], sources: [Station], level: Int) {
+  for source in sources.sorted_by(at => @start_quotas[at] <= level) {
+    if @quotas.packets[source] != level or not @open_route(routes[source]) { continue }
+    @quotas.add(source, routes[source])
+  }
+}
+
+type Change = gave(Station, Slot) | released(Station, Slot)
+
+// Finds one more slot at each hop, or changes nothing. It's most crowded near the post, so starting
+// there fails soonest.
+fn Dealer.open_route(edit self, route: [Station]) -> Bool {
+  var changes = List<Change>()
+  for station in reverse route {
+    has_slot = if @board.fixed.has(station) {
+      @quotas.spent[station] < @board.held(station)
+    } else {
+      @gain_slot(station, edit changes)
+    }
+
+    if has_slot { continue }
+    for change in reverse changes {
+      match change {
+        :gave(at, slot) => @board.release(at, slot)
+        :released(at, slot) => @board.give(at, slot)
+      }
+    }
+
+    return false
+  }
+
+  true
+}
+
+fn Dealer.gain_slot(edit self, station: Station, edit changes: List<Change>) -> Bool {
+  if @give_free_slot(station, edit changes) { return true }
+  slot = @easiest_to_clear(station) else return false
+
+  // These rivals share the slot, so they're far apart, and one's move can't block another's.
+  for rival in @board.holders_near(station, slot) {
+    if not @give_free_slot(rival, edit changes) { panic("each holder has room to move") }
+    @board.release(rival, slot)
+    changes.push(:released(rival, slot))
+  }
+
+  @give_free_slot(station, edit changes)
+}
+
+// A station gets its own slots back first, and then those that the fewest of its rivals had. It
+// takes its own from the end of the frame, and others from the start, so those are seldom missed.
+fn Dealer.give_free_slot(edit self, station: Station, edit changes: List<Change>) -> Bool {
+  if @board.free_counts[station] == 0 { return false }
+  own = @start_slots[station].last_where(slot => @board.is_free(station, slot))
+  slot = own else @board.least_used_free(station, @start)
+  @board.give(station, slot)
+  changes.push(:gave(station, slot))
+  true
+}
+
+// Returns the slot with the fewest rivals in it, of those where each has a free one to move to.
+fn Dealer.easiest_to_clear(self, station: Station) -> Slot? {
+  var movers: List<Int?> = List.filled(@board.slot_count, some(0))
+  for slot in @board.schedule.slots[station] { movers[slot] = none }
+  for rival in @board.rivals[station] {
+    can_move = @board.free_counts[rival] > 0 and not @board.fixed.has(rival)
+    for slot in @board.schedule.slots[rival] {
+      movers[slot] = if can_move { movers[slot].map(count => count + 1) } else { none }
+    }
+  }
+
+  easiest = try movers.find_min_by(count => count else station_count)
+  if movers[easiest] is none { none } else { Slot(easiest) }
+}
