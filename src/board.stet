@@ -38,6 +38,11 @@ pub fn Board.fix(edit self, station: Station, held: Size) {
   @wants[station] = held
 }
 
+// Has each station want as many slots as it has in the schedule.
+pub fn Board.want_as_in(edit self, schedule: Schedule) {
+  @wants = schedule.slots.map(slots => Size(slots.size))
+}
+
 pub fn Board.give(edit self, station: Station, slot: Slot) {
   require not @schedule.slots[station].has(slot)
   proved require slot < @slot_count

@@ -76,9 +76,28 @@ fn meet_needs(take board: Board, start: Schedule, take on_air: Set<Station>) -> 
   if adjusted.short_stations().is_empty() { adjusted.schedule } else { none }
 }
 
-// Deals the slots to whole routes, again and again until that makes the quotas no fairer.
+// A deal can move a station that ends up with as many slots as it had. So this also tries to reach
+// the same numbers by small changes.
 fn share(network: Network, empty: Board, start: Schedule, running: Schedule) -> Schedule {
   sharing = Sharing(network, running, empty.fixed)
+  dealt = deal_until_fair(network, empty, sharing, start, running)
+  if dealt == start { return dealt }
+
+  var board = copy empty
+  board.want_as_in(dealt)
+  nearer = meet_needs(board, start, Set()) else return dealt
+  if start.changed_by(nearer).size >= start.changed_by(dealt).size { return dealt }
+  deal_until_fair(network, empty, sharing, nearer, running)
+}
+
+// Deals the slots to whole routes, again and again until that makes the quotas no fairer.
+fn deal_until_fair(
+  network: Network,
+  empty: Board,
+  sharing: Sharing,
+  start: Schedule,
+  running: Schedule,
+) -> Schedule {
   has_clash = start.has_clash_among(network, sharing.served.union(empty.fixed))
   var dealt = if has_clash or sharing.trim(start) != start {
     sharing.deal(empty, start)

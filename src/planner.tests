@@ -91,6 +91,13 @@ test "priority, or a whole route against a broken one, takes a station's last sl
   expect plan(pair, 1, schedule_of([(1, [0])])) == schedule_of([(2, [0])])
 }
 
+test "a newcomer to a full frame moves only the station that has the most" {
+  star = network_of([(1, report(2, 0)), (2, report(9, 0)), (3, report(2, 0))])
+  running = schedule_of([(1, [0, 1]), (2, [2, 3, 4, 5])])
+  planned = plan(star, 6, running)
+  expect counts(planned, 3) == [2, 2, 2] and running.changed_by(planned) == Set.of([2, 3])
+}
+
 test "a fixed relay's own packet keeps its slot, so a newcomer behind it gets none" {
   running = schedule_of([(1, [0])])
   expect plan(chain([1, 1]), 8, running, Set.of([1])) == running
