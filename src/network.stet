@@ -49,7 +49,7 @@ fn Network.names(self, reporter: Station, other: Station) -> Bool {
   @reports.get(reporter) is some(report) and (report.next_hop == other or report.hears.has(other))
 }
 
-fn Network.neighbors(self, a: Station) -> Set<Station> {
+pub fn Network.neighbors(self, a: Station) -> Set<Station> {
   claim every b in 0..station_count { result.has(b) == @has_link(a, b) }
 
   var found = Set<Station>()

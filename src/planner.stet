@@ -51,12 +51,12 @@ fn improve(
   claim fits_frame(result, slot_count)
 
   var empty = Board(network, slot_count)
-  is_hopeless = fixed.any(station => {
+  is_fixed_short = fixed.any(station => {
     start.slots[station].size < empty.wants[station] and traffic.reaches_post(network, station)
   })
 
   for station in fixed { empty.fix(station, start.slots[station].size) }
-  if is_hopeless { return share(network, empty, start, running) }
+  if is_fixed_short or is_overfull(network, empty) { return share(network, empty, start, running) }
   if meet_needs(empty, start, start.on_air()) is some(adjusted) { return adjusted }
 
   // Starting over moves many stations, so it's only worth it if that ends every shortfall.
@@ -65,6 +65,15 @@ fn improve(
   // The next plan would start from the shared schedule, so it mustn't find more there.
   shared = share(network, empty, start, running)
   if shared == start { shared } else { meet_needs(empty, shared, shared.on_air()) else shared }
+}
+
+// A station and its neighbors are all within two hops of each other. If they want more than the
+// whole frame, it's a waste of time to look for a way to meet every need.
+fn is_overfull(network: Network, board: Board) -> Bool {
+  any middle in 0..station_count {
+    around = network.neighbors(middle).keys().filter(station => station != middle)
+    board.wants[middle] + around.sum(station => board.wants[station]) > board.slot_count
+  }
 }
 
 // Returns a schedule in which each station has all that it wants, if small changes lead to one.

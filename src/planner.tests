@@ -10,6 +10,11 @@ test "a chain of relays fits a frame that's too short without reuse" {
   expect counts(plan(chain([1, 1, 1, 1, 1]), 12, Schedule {}), 5) == [5, 4, 3, 2, 1]
 }
 
+test "a frame is overfull only if some station and its neighbors can't all fit" {
+  line = chain([1, 1, 1, 1, 1])
+  expect is_overfull(line, Board(line, 11)) and not is_overfull(line, Board(line, 12))
+}
+
 test "the largest frame is used up to its last slot" {
   planned = plan(network_of([(255, report(1_024, 0))]), 1_024, Schedule {})
   expect planned.slots[255].keys().sorted() == List.filled_by(1_024, slot => slot)
