@@ -545,6 +545,130 @@ test "quotas follow a report and the priority list at once, with no acknowledgme
   })
 }
 
+fn slot_counts(stations: [Int]) -> List<Int> {
+  slots_of(stations).map(slots => slots.split(',').filter_map(slot => slot.to_int()).size)
+}
+
+// Has everyone acknowledge one offer, and expects no other after its switch.
+fn come_to_rest() {
+  pass_frames(5, answering: [1, 2, 3, 4, 5])
+  expect field(status(0), "next") == ""
+}
+
+// Station 5 is behind a relay, and asks for as much as each of 2, 3 and 4.
+fn set_up_crowd() {
+  set_up(["send=0 to=0 hears=0"] + List.filled(3, "send=4 to=0 hears=0") + ["send=4 to=1 hears=1"])
+}
+
+fn expect_crowd_shares_equally() {
+  expect slot_counts([1, 2, 3, 4, 5]) == [2, 2, 2, 2, 2]
+  expect [1, 2, 3, 4, 5].all(station => number(status(station), "short") == 2)
+  expect quotas_of([1, 2, 3, 4, 5]) == ["", "2", "2", "2", "2"]
+  expect status(0).ends_with(" clashing_stations=- limited_stations=2,3,4,5")
+}
+
+test "a full frame gives a station only the slots that its relay can follow" {
+  with_frame(8, () => {
+    set_up_crowd()
+    expect_crowd_shares_equally()
+  })
+}
+
+test "a priority station gets all that it sends, over a restart, until the list is cleared" {
+  with_frame(8, () => {
+    set_up_crowd()
+    reply = send(0, "PRIORITY 5")
+    expect field(reply, "phase") == "offered"
+    expect reply.ends_with(" priority_stations=5 limited_stations=2,3,4,5")
+    come_to_rest()
+    expect slot_counts([1, 5]) == [4, 4] and quotas_of([1, 5]) == ["", ""]
+    expect quotas_of([2, 3, 4]).sorted() == ["1", "1", "2"]
+
+    rows = send(0, "LIST")
+    start([])
+    reconnect([0, 1, 2, 3, 4, 5])
+    expect send(0, "LIST") == rows
+
+    _ = send(0, "PRIORITY -")
+    come_to_rest()
+    expect_crowd_shares_equally()
+  })
+}
+
+test "a huge demand takes nobody's slots, unless it has priority" {
+  with_frame(16, () => {
+    set_up(List.filled(3, "send=4 to=0 hears=0"))
+    _ = send(4, "REPORT send=1024 to=0 hears=0")
+    expect field(status(0), "waiting_for") == "4"
+    come_to_rest()
+    expect slot_counts([4]) == [4] and status(4).ends_with(" short=1020 clash=- quota=4")
+
+    expect field(send(0, "PRIORITY 4"), "waiting_for") == "1,2,3,4"
+    come_to_rest()
+    expect quotas_of([1, 2, 3, 4]) == ["0", "0", "0", "16"]
+    expect slots_of([1, 2, 3]) == ["-", "-", "-"]
+  })
+}
+
+test "a loop shares only what a whole route leaves, even with priority" {
+  with_frame(16, () => {
+    for (station, route) in [(2, "6 to=3 hears=1"), (3, "6 to=2 hears=1"), (1, "8 to=0 hears=0")] {
+      _ = send(station, "REPORT send={route}")
+      come_to_rest()
+    }
+
+    expect slot_counts([1, 2, 3]) == [8, 4, 4] and quotas_of([1, 2, 3]) == ["", "0", "0"]
+    expect field(send(0, "PRIORITY 2,3"), "next") == ""
+  })
+}
+
+test "a plan around a silent relay carries only what its slots can" {
+  with_frame(16, () => {
+    set_up_ridge()
+    _ = send(3, "REPORT send=5 to=1 hears=1,2")
+    _ = send(0, "PRIORITY 3")
+    pass_frames(20, answering: [2, 3])
+    expect slots_of([1]) == ["0,3,5"] and quotas_of([1, 3]) == ["0", "3"]
+    expect slot_counts([3]) == [3] and number(status(3), "short") == 2
+    expect status(0)
+      .ends_with(" waiting_for=1 priority_stations=3 limited_stations=1,3 silent_stations=1")
+
+    come_to_rest()
+    expect field(status(0), "limited_stations") == ""
+  })
+}
+
+test "priority waits for the repair of a clash" {
+  with_frame(6, () => {
+    set_up_fork()
+    _ = send(3, "ACK 6")
+    _ = send(5, "REPORT send=4 to=0 hears=0")
+    reply = send(0, "PRIORITY 5")
+    expect field(reply, "next") == "6" and field(reply, "waiting_for") == "4"
+
+    _ = send(4, "ACK 6")
+    pass_frames(5, answering: [])
+    expect field(status(0), "running") == "6" and field(status(0), "clashing_stations") == "-"
+    come_to_rest()
+    expect slot_counts([5]) == [4] and quotas_of([5]) == [""]
+  })
+}
+
+test "a newcomer gets a station's last slot only by priority" {
+  with_frame(2, () => {
+    for station in [2, 3] {
+      _ = send(station, "REPORT send=1 to=0 hears=0")
+      come_to_rest()
+    }
+
+    expect send(1, "REPORT send=1 to=0 hears=0").ends_with(" slots=- short=1 clash=- quota=0")
+    expect field(send(0, "PRIORITY 9,1"), "priority_stations") == "1,9"
+    come_to_rest()
+    expect slot_counts([1]) == [1] and quotas_of([2, 3]).sorted() == ["", "0"]
+    expect field(send(0, "RETIRE 1"), "priority_stations") == "9"
+  })
+}
+
 // ## Races and faults
 
 test "stations that report at once get one offer, and agree to it at once" {
@@ -587,6 +711,21 @@ test "a silent station's acknowledgment either beats a change that goes around i
     summary = status(0)
     outcome = ["next", "waiting_for", "silent_stations"].map(name => field(summary, name))
     expect outcome == if acked == "ERR stale" { ["2", "2", "1"] } else { ["1", "-", ""] }
+  })
+}
+
+test "the last acknowledgment either beats a new priority list or is refused" {
+  with_server(() => {
+    offer_half()
+    sign_in([0])
+    _ = send(1, "ACK 2")
+    (acked, _) = simulate(only: [], () => {
+      tasks.all(() => send(2, "ACK 2"), () => send(0, "PRIORITY 2"))
+    })
+
+    outcome = ["next", "phase", "next_slots"].map(name => field(status(2), name))
+    expect outcome
+      == if acked == "ERR stale" { ["3", "offered", "0,1,2,3"] } else { ["2", "agreed", "0,1"] }
   })
 }
 

@@ -93,7 +93,17 @@ fn main() {
   check(come_to_rest(port), used: 1_020, short: 0)
 
   report(port, 1, 1_024)
-  check(come_to_rest(port), used: 1_024, short: 254 * 4)
+  rows = come_to_rest(port)
+  check(rows, used: 1_024, short: 1_024 - 8)
+  if rows.flat_map(row => numbers(row, "quota")) != [8] {
+    panic("only station 1 should be limited")
+  }
+
+  // The longest list has everyone but station 1, who then gets just what the others leave.
+  report(port, 2, 1_024)
+  _ = ask(port, 0, "PRIORITY {stations[1..].map(it => "{it}").join(",")}")
+  quotas = come_to_rest(port).flat_map(row => numbers(row, "quota"))
+  if quotas != [0, 1_024 - 253 * 4] { panic("with priority, the quotas are {quotas}") }
 
   if exec.stop(server, :term, 10s) is not :exited(0) { panic("the server didn't stop cleanly") }
 }
