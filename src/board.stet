@@ -99,6 +99,8 @@ pub fn Board.first_free(self, station: Station) -> Slot? {
 
 // Of the station's free slots, returns the earliest that has the fewest users on another board.
 pub fn Board.least_used_free(self, station: Station, other: Board) -> Slot {
+  claim result < @slot_count
+
   (users, other_users) = (@users[station], other.users[station])
   var best = @first_free(station) else panic("the station has a free slot")
   for slot in best..@slot_count {

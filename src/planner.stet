@@ -79,6 +79,7 @@ fn is_overfull(network: Network, board: Board) -> Bool {
 // Returns a schedule in which each station has all that it wants, if small changes lead to one.
 fn meet_needs(take board: Board, start: Schedule, take on_air: Set<Station>) -> Schedule? {
   proved require fits_frame(start, board.slot_count)
+  claim if result is some(schedule) { fits_frame(schedule, old board.slot_count) }
 
   board.on_air = on_air
   adjusted = adjust(board, start)
@@ -88,6 +89,9 @@ fn meet_needs(take board: Board, start: Schedule, take on_air: Set<Station>) -> 
 // A deal can move a station that ends up with as many slots as it had. So this also tries to reach
 // the same numbers by small changes.
 fn share(network: Network, empty: Board, start: Schedule, running: Schedule) -> Schedule {
+  proved require fits_frame(start, empty.slot_count)
+  claim fits_frame(result, empty.slot_count)
+
   sharing = Sharing(network, running, empty.fixed)
   dealt = deal_until_fair(network, empty, sharing, start, running)
   if dealt == start { return dealt }
@@ -107,6 +111,9 @@ fn deal_until_fair(
   start: Schedule,
   running: Schedule,
 ) -> Schedule {
+  proved require fits_frame(start, empty.slot_count)
+  claim fits_frame(result, empty.slot_count)
+
   has_clash = start.has_clash_among(network, sharing.served.union(empty.fixed))
   var dealt = if has_clash or sharing.trim(start) != start {
     sharing.deal(empty, start)
@@ -128,6 +135,9 @@ fn share_leftovers(
   dealt: Schedule,
   running: Schedule,
 ) -> Schedule {
+  proved require fits_frame(dealt, board.slot_count)
+  claim fits_frame(result, old board.slot_count)
+
   for station in sharing.served { board.fix(station, dealt.slots[station].size) }
   board.on_air = running.on_air()
   adjust(board, dealt).schedule
@@ -135,6 +145,7 @@ fn share_leftovers(
 
 fn adjust(take board: Board, running: Schedule) -> Board {
   proved require fits_frame(running, board.slot_count)
+  claim result.slot_count == old board.slot_count
 
   board.give_all(running)
   for station in 0..station_count { release_surplus(edit board, station) }

@@ -38,6 +38,10 @@ pub fn Sharing.rank(self, schedule: Schedule) -> List<Size> {
 
 // Returns the schedule without the served stations' slots that no quota would spend.
 pub fn Sharing.trim(self, take schedule: Schedule) -> Schedule {
+  claim every station in 0..station_count {
+    every slot in result.slots[station] { (old schedule).slots[station].has(slot) }
+  }
+
   spent = quota.deal(@network, schedule).spent
   for station in @served {
     for slot in schedule.slots[station].keys().sorted()[spent[station]..] {
@@ -51,6 +55,9 @@ pub fn Sharing.trim(self, take schedule: Schedule) -> Schedule {
 // Deals the served stations' slots again, keeping as close to `start` as it can. The other stations
 // are left as they were, but only the fixed ones are kept clear of.
 pub fn Sharing.deal(self, empty: Board, start: Schedule) -> Schedule {
+  proved require fits_frame(start, empty.slot_count)
+  claim fits_frame(result, empty.slot_count)
+
   var dealer = Dealer(empty, start, quota.deal(@network, start).packets)
   for group in @groups {
     // A station that has a quota keeps one packet before a station with none gets any.
@@ -79,8 +86,15 @@ type Dealer {
   start_slots: List<List<Slot>>,  // Each station's, in order.
   start_quotas: List<Size>,
 }
+  claim every slots in @start_slots {
+    every slot in slots { slot < @board.slot_count }
+  }
+  claim every method { @board.slot_count == old @board.slot_count }
 
 fn Dealer.new(empty: Board, start: Schedule, take start_quotas: List<Size>) -> Dealer {
+  proved require fits_frame(start, empty.slot_count)
+  claim result.board.slot_count == empty.slot_count
+
   start_slots = start.slots.map(slots => slots.keys().sorted())
   var dealer = Dealer { board: empty, start: empty, start_slots, start_quotas }
   dealer.board.give_all(start.only(empty.fixed))
@@ -97,13 +111,20 @@ fn Dealer.raise(edit self, routes: [List<Station>], sources: [Station], level: I
   }
 }
 
-type Change = gave(Station, Slot) | released(Station, Slot)
+// A slot that was given or released, for undoing that.
+data Change { station: Station, slot: Slot, was_given: Bool }
+
+spec fn are_in_frame(changes: [Change], board: Board) -> Bool {
+  every change in changes { change.slot < board.slot_count }
+}
 
 // Finds one more slot at each hop, or changes nothing. It's most crowded near the post, so starting
 // there fails soonest.
 fn Dealer.open_route(edit self, route: [Station]) -> Bool {
   var changes = List<Change>()
   for station in reverse route {
+    invariant are_in_frame(changes, @board)
+
     has_slot = if @board.fixed.has(station) {
       @quotas.spent[station] < @board.held(station)
     } else {
@@ -112,9 +133,10 @@ fn Dealer.open_route(edit self, route: [Station]) -> Bool {
 
     if has_slot { continue }
     for change in reverse changes {
-      match change {
-        :gave(at, slot) => @board.release(at, slot)
-        :released(at, slot) => @board.give(at, slot)
+      if change.was_given {
+        @board.release(change.station, change.slot)
+      } else {
+        @board.give(change.station, change.slot)
       }
     }
 
@@ -125,6 +147,8 @@ fn Dealer.open_route(edit self, route: [Station]) -> Bool {
 }
 
 fn Dealer.gain_slot(edit self, station: Station, edit changes: List<Change>) -> Bool {
+  claim if are_in_frame(old changes, old @board) { are_in_frame(changes, @board) }
+
   if @give_free_slot(station, edit changes) { return true }
   slot = @easiest_to_clear(station) else return false
 
@@ -132,7 +156,7 @@ fn Dealer.gain_slot(edit self, station: Station, edit changes: List<Change>) -> 
   for rival in @board.holders_near(station, slot) {
     if not @give_free_slot(rival, edit changes) { panic("each holder has room to move") }
     @board.release(rival, slot)
-    changes.push(:released(rival, slot))
+    changes.push(Change { station: rival, slot, was_given: false })
   }
 
   @give_free_slot(station, edit changes)
@@ -141,16 +165,20 @@ fn Dealer.gain_slot(edit self, station: Station, edit changes: List<Change>) -> 
 // A station gets its own slots back first, and then those that the fewest of its rivals had. It
 // takes its own from the end of the frame, and others from the start, so those are seldom missed.
 fn Dealer.give_free_slot(edit self, station: Station, edit changes: List<Change>) -> Bool {
+  claim if are_in_frame(old changes, old @board) { are_in_frame(changes, @board) }
+
   if @board.free_counts[station] == 0 { return false }
   own = @start_slots[station].last_where(slot => @board.is_free(station, slot))
   slot = own else @board.least_used_free(station, @start)
   @board.give(station, slot)
-  changes.push(:gave(station, slot))
+  changes.push(Change { station, slot, was_given: true })
   true
 }
 
 // Returns the slot with the fewest rivals in it, of those where each has a free one to move to.
 fn Dealer.easiest_to_clear(self, station: Station) -> Slot? {
+  claim if result is some(slot) { slot < @board.slot_count }
+
   var movers: List<Int?> = List.filled(@board.slot_count, some(0))
   for slot in @board.schedule.slots[station] { movers[slot] = none }
   for rival in @board.rivals[station] {
