@@ -7,6 +7,7 @@ pub fn route(network: Network, source: Station) -> List<Station> {
   claim result.first() == if source == post { none } else { some(source) }
   claim every i in 1..result.size { network.next_hop(result[i - 1]) == result[i] }
   claim not result.has(post)
+  claim every i in 0..result.size { not result[..i].has(result[i]) }
   claim terminates
   claim never panics
 
@@ -29,6 +30,9 @@ pub fn route(network: Network, source: Station) -> List<Station> {
 
 // Returns each station's route.
 pub fn routes(network: Network) -> List<List<Station>> {
+  claim result.size == station_count
+  claim every source in 0..station_count { result[source] == route(network, source) }
+
   List.filled_by(station_count, source => route(network, source))
 }
 
