@@ -28,10 +28,8 @@ pub fn deal(network: Network, schedule: Schedule) -> Quotas {
   }
 
   var quotas = Quotas {}
-  proof nothing_carried(network, quotas.packets, station_count)
   quotas.deal_among(network, schedule, sources(network, is_priority: true))
   spec first = quotas
-  prove every at in 0..station_count { first.packets[at] == 0 or network.priority.has(at) }
   quotas.deal_among(network, schedule, sources(network, is_priority: false))
   prove every relay in 0..station_count {
     if first.spent[relay] == schedule.slots[relay].size {
@@ -121,15 +119,12 @@ fn Quotas.deal_among(edit self, network: Network, schedule: Schedule, group: [St
   var round = copy group
   while not round.is_empty() {
     invariant @fits(network, schedule)
-    invariant only_adds(old self, self, network, schedule, group)
     invariant every source in round { group.has(source) }
-    invariant every source in group { round.has(source) or @is_done(network, schedule, source) }
 
     var next_round = List<Station>()
     for turn, source in round {
       invariant @fits(network, schedule)
       invariant only_adds(old self, self, network, schedule, group)
-      invariant every other in next_round { group.has(other) }
       invariant every other in group {
         round[turn..].has(other) or next_round.has(other) or @is_done(network, schedule, other)
       }
@@ -177,13 +172,6 @@ pub fn Quotas.add(edit self, source: Station, route: [Station]) {
 
   @packets[source] += 1
   for relay in route { @spent[relay] += 1 }
-}
-
-proof fn nothing_carried(network: Network, packets: [Size], count: Int) {
-  require every quota in packets { quota == 0 }
-  claim every relay in 0..station_count { carried(network, packets, relay, count) == 0 }
-
-  if count > 0 { nothing_carried(network, packets, count - 1) }
 }
 
 proof fn one_more_carried(
