@@ -1,5 +1,6 @@
-// Plans a schedule that meets the stations' needs, by making small changes to the running one.
-// It's greedy, since finding the smallest change, or the fullest frame, is NP-hard.
+// Plans a schedule that meets the stations' needs, by making small changes to the running one. If
+// it can't, it shares the frame by whole routes. It's greedy, since finding the smallest change, or
+// the fullest frame, is NP-hard.
 import ./board { Board }
 import ./network { Network, Station, station_count }
 import ./schedule { fits_frame, is_clash_free, Schedule, Slot, SlotCount }
@@ -51,6 +52,8 @@ fn improve(
   claim fits_frame(result, slot_count)
 
   var empty = Board(network, slot_count)
+
+  // If a fixed station is short, meeting the others' needs could give them slots that go unspent.
   is_fixed_short = fixed.any(station => {
     start.slots[station].size < empty.wants[station] and traffic.reaches_post(network, station)
   })
@@ -103,7 +106,8 @@ fn share(network: Network, empty: Board, start: Schedule, running: Schedule) -> 
   deal_until_fair(network, empty, sharing, nearer, running)
 }
 
-// Deals the slots to whole routes, again and again until that makes the quotas no fairer.
+// Deals the slots to whole routes, again and again until that makes the quotas no fairer. This
+// ends, since the rank keeps rising.
 fn deal_until_fair(
   network: Network,
   empty: Board,
