@@ -69,6 +69,7 @@ type Hillside {
   running_version: Int = 0,
   offer: Offer? = none,
   newest_version: Int = 0,
+  gone_around: Set<Int> = Set(),  // These have been silent at some time since this offer was made.
   frames_owed: Map<Int, Int> = Map(),  // How many have begun since a station was first waited for.
   silent: Set<Int> = Set(),
   return_frame: Int? = none,  // When a silent station last came back.
@@ -215,10 +216,12 @@ fn Hillside.follow_offer(edit self) {
     expect version > @newest_version and slots != @running
     @newest_version = version
     @left_out.clear()
+    @gone_around.clear()
     @is_held_back = false
     @expect_nothing_wasted(slots)
   }
 
+  @gone_around.add_all(@silent)
   expect slots == offer.slots
   expect slots.all(own => own.all(slot => slot < @talks.frame.slot_count))
 
@@ -276,9 +279,9 @@ fn Hillside.has_clash(self, slots: Slots) -> Bool {
   }
 }
 
-// A station whose route is broken is silenced only if each slot goes to a whole route, or is the
-// last of one near it that's on the air. A station that has a quota doesn't lose it all to an equal
-// that has none, and that needs a slot at each of the same hops.
+// A station whose route is broken is silenced only if each slot goes to a whole route, stays with a
+// silent station, or is the last of one near it that's on the air. A station that has a quota
+// doesn't lose it all to an equal behind it that has none.
 fn Hillside.expect_nobody_displaced(self, slots: Slots) {
   on_air = [1, 2, 3, 4, 5].filter(at => not @running[at].is_empty())
   whole = [1, 2, 3, 4, 5].filter(at => @route(at) is not none)
@@ -288,6 +291,9 @@ fn Hillside.expect_nobody_displaced(self, slots: Slots) {
     for slot in 0..@talks.frame.slot_count {
       expect on_air.any(other => slots[other] == [slot] and @are_near(station, other))
         or whole.any(other => slots[other].has(slot) and @are_near(station, other))
+        or @gone_around.any(other => {
+          slots[other] == @running[other] and slots[other].has(slot) and @are_near(station, other)
+        })
     }
   }
 
@@ -542,6 +548,13 @@ test "stations that stop answering keep their slots, and hold up nobody else" (
   }
 
   hillside.come_to_rest()
+}
+
+test "a station goes off the air when silent ones near it have every slot" {
+  var hillside = working_hillside(3, [1, 4, 1, 0, 0])
+  hillside.play(:reports(4, 0, 3, 0))
+  for _ in 0..3 { hillside.play(:frames_pass(3)) }
+  expect hillside.silent == Set.of([3, 4]) and field(hillside.lines[2], "next_slots") == "-"
 }
 
 test "a radio that never hears of the agreement is off its old slot when another takes it" {
