@@ -278,9 +278,15 @@ test "a station loses all of its slots only to others that were on the air, or t
   samples: List<Sample>,
   on_air: List<(Near, Few)>,
   slot_count: TinyFrame,
+  beside_post: List<Near>,
 ) {
   var network = Network {}, running = Schedule {}
   network.apply(samples)
+  for station in beside_post.filter(station => station != 0) {
+    network.reports[station] = report(1, 0)
+    running.slots[station].add(station % slot_count)
+  }
+
   for (station, slot) in on_air { running.slots[station].add(slot % slot_count) }
   planned = plan(network, slot_count, running)
 
