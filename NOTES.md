@@ -1,7 +1,7 @@
 # Notes
 
 ## Open questions about the spec
-None.
+- **What should `HOLD` do once the coming schedule is agreed?** The ticket says that it drops the coming schedule, but rule 3 says that an agreed switch is never called off. A radio that missed the news would switch anyway, into slots that others still use. So `HOLD` drops only an open offer. An agreed switch goes ahead, and the hold begins with it. Until then the post's status has no `held`, which keeps rule 12 true. Should it show that a hold is on its way, or should `HOLD` be refused then?
 
 ## Rules that must always hold
 1. I'm never offered a slot that's outside the frame, or that a station within two reported hops of me would also have, and no schedule is agreed that has such a pair.
@@ -14,7 +14,9 @@ None.
 8. However long I'm silent, my slots don't change until I acknowledge or am retired, and nobody within two hops is issued one that I still have.
 9. A silent station never holds up a change that can be made without it, unless it clashes with another silent one.
 10. If we all keep to our quotas, each of my packets has a slot at every hop to the post, and my quota couldn't be larger without lowering another's.
-11. If the priority traffic alone would make a roomy frame, and nobody is silent, no priority station whose route is `ok` is limited once the schedule has come to rest.
+11. If the priority traffic alone would make a roomy frame, and nobody is silent, no priority station whose route is `ok` is limited once the schedule has come to rest. A held schedule hasn't.
+12. While the post's status says `held=yes`, my slots don't change, unless I'm retired.
+13. Only the post can begin or end a hold.
 
 ## Other rules
 - Either side's report makes a link, and so does forwarding. The post, and a station that's heard but never calls, each count as a hop.
@@ -33,6 +35,9 @@ None.
 - An ACK of the coming version ends a silence even if that version doesn't change the station, or is already agreed. An ACK of any other version doesn't.
 - The frames before a silence are counted by the node's clock, so they include any time that it was down or that its clock jumped. The count starts again after a moment when the station owed nothing, or if the clock is set back to before it began.
 - A schedule or an offer that an older build shared in proportion to need has quotas at once, and stands until something makes the node plan again. Repeating the same report or priority list doesn't.
+- While the schedule is held, nothing is offered, even to repair a clash, and nobody becomes silent. `RESUME` plans once for all that was reported meanwhile, so several new links may move more than two stations. The frames before a silence are counted afresh from it.
+- A hold that's waiting for an agreed switch survives a restart, and `RESUME` cancels it. Neither changes that switch.
+- A hold alone doesn't fix the frame, and it's kept if `--slots` or `--slot-ms` changes.
 - A report never expires, and a retired station joins again by reporting.
 - If the node's clock is set back, a switch that has happened stays, an agreed one waits for its frame, and an open offer is made again for a nearer frame.
 - A caller has 30 seconds to say HELLO, and may then stay silent for as long as it likes.
