@@ -1,6 +1,7 @@
 // How one schedule gives way to the next. A schedule is offered, then agreed once every station
 // that it changes has acknowledged it, and it starts running at its frame. Only one is on its way
-// at a time. An offer can be replaced, but an agreement is final.
+// at a time. An offer can be replaced, but an agreement is final. Nothing is offered during a
+// hold.
 import server/store
 import ./frame { Frame, FrameNumber }
 import ./network { Network, Report, Station, station_count }
@@ -29,6 +30,7 @@ pub type Negotiation {
   pub readonly next: Proposal? = none,
   pub readonly last_version: Int = 0,
   pub readonly silence: Silence = Silence {},
+  pub readonly is_hold_requested: Bool = false,  // From HOLD until RESUME.
 }
   // Nothing is agreed without every station that it changes.
   claim if @next is some(next) and next.is_agreed {
@@ -304,6 +306,24 @@ spec fn is_same_for_others(before: Schedule, after: Schedule, station: Station) 
   }
 }
 
+// Drops an open offer, and makes no other until `resume`. An agreed switch still goes ahead, since
+// a radio that missed the news would make it anyway.
+pub fn Negotiation.hold(edit self) {
+  if @next is some(next) and not next.is_agreed { @next = none }
+  @is_hold_requested = true
+}
+
+// Ends a hold, or cancels one that's waiting for a switch.
+pub fn Negotiation.resume(edit self, now: FrameNumber) {
+  if not @is_hold_requested { return }
+  @is_hold_requested = false
+  @silence.count(Set(), now)  // What was owed to the dropped offer no longer counts.
+  @revise(@network, now)
+}
+
+// A hold only begins once no switch is on its way.
+pub fn Negotiation.is_held(self) -> Bool { @is_hold_requested and @next is none }
+
 // Whether `advance` has anything to do. An offer can only be too far ahead if the clock has been
 // set back.
 pub fn Negotiation.is_due(self, now: FrameNumber) -> Bool {
@@ -346,7 +366,7 @@ fn Negotiation.revise(edit self, take network: Network, now: FrameNumber) {
   claim not @blocks_repair()
   claim gives_notice(old self, self, now)
 
-  if @next is some(next) and next.is_agreed {
+  if @is_hold_requested or (@next is some(next) and next.is_agreed) {
     @network = network
     return
   }

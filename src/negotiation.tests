@@ -305,3 +305,86 @@ test "a repair that's stuck on two silent stations goes ahead once either is bac
 
   expect not talks.running.has_clash(talks.network) and talks.running.slots[left] == Set.of([0])
 }
+
+// ## Holds
+
+test "a hold drops an open offer, and the one after it starts from nothing" {
+  var talks = two_apart()
+  talks.report(1, report(2, 8), 10)
+  talks.report(2, report(2, 9), 10)
+  talks.acknowledge(1, 4, 10)
+  offer = talks.offer()
+  talks.hold()
+  expect talks.is_held() and talks.next is none and not talks.is_due(1_000)
+  expect talks.acknowledge(2, 4, 11) fails Stale {}
+
+  talks.resume(1_000)
+  expect not talks.is_held()
+  expect talks.offer() == Proposal { version: 5, schedule: offer.schedule, from: 1_004 }
+}
+
+test "a hold leaves a clash until it ends, and a retired station's slots are freed" {
+  var talks = two_apart()
+  talks.hold()
+  talks.report(1, report(1, 8, [9]), 10)
+  talks.prioritize(Set.of([2]), 10)
+  expect talks.next is none and talks.running.has_clash(talks.network)
+
+  is_retired = each(true, false)
+  if is_retired { talks.retire(2, 11) }
+  expect talks.is_held() and talks.running.slots[2].is_empty() == is_retired
+  talks.resume(12)
+  expect (talks.next is none) == is_retired
+}
+
+test "an agreed switch goes ahead, and the hold begins with it" {
+  var talks = two_apart()
+  talks.report(1, report(2, 8), 10)
+  talks.acknowledge(1, 3, 10)
+  agreed = talks.offer()
+  talks.hold()
+  talks.report(2, report(1, 9, [8]), 11)
+  talks.acknowledge(1, 3, 11)
+  expect talks.offer() == agreed and not talks.is_held()
+
+  is_canceled = each(true, false)
+  if is_canceled { talks.resume(12) }
+  expect talks.offer() == agreed
+  talks.advance(14)
+  expect talks.running == agreed.schedule
+  expect talks.is_held() == not is_canceled and (talks.next is none) == not is_canceled
+}
+
+test "a second hold, or a resume without one, changes nothing" {
+  var talks = two_apart()
+  talks.report(2, report(2, 9), 10)
+  before = talks
+  talks.resume(15)
+  expect talks == before
+
+  talks.hold()
+  held = talks
+  talks.hold()
+  expect talks == held
+}
+
+test "the frames before a silence are counted afresh after a hold" {
+  end = each(18, 100)
+  var talks = two_apart()
+  talks.report(2, report(2, 9), 10)
+  talks.advance(18)
+  talks.hold()
+  talks.resume(end)
+  talks.advance(end + 8)
+  expect talks.silent() == []
+  talks.advance(end + 9)
+  expect talks.silent() == [2]
+}
+
+test "a silent station stays silent through a hold, and finds an offer after it" {
+  var talks = one_silent()
+  talks.hold()
+  expect talks.acknowledge(2, 3, 20) fails Stale {}
+  talks.resume(30)
+  expect talks.silent() == [2] and talks.offer().waiting_for(talks.running) == Set.of([2])
+}

@@ -52,6 +52,7 @@ pub fn lines(talks: Negotiation) -> List<Text> {
   all[post].add(optional_list("priority_stations", talks.network.priority))
   all[post].add(optional_list("limited_stations", limited))
   all[post].add(optional_list("silent_stations", talks.silence.stations))
+  if talks.is_held() { all[post].add(" held=yes") }
   all
 }
 

@@ -49,3 +49,15 @@ test "a clash in an agreed or running schedule is shown to both sides" {
   talks.advance(4)
   for line in lines(talks)[1..3] { expect line.contains(" slots=0 short=0 clash=0") }
 }
+
+test "only the post is told of a hold, after every other field" {
+  var talks = Negotiation(Frame {})
+  talks.report(1, report(1, 0), 0)
+  talks.prioritize(Set.of([1]), 0)
+  talks.advance(9)
+  talks.hold()
+  expect lines(talks)[..2] == [
+    "running=0 short_stations=1 clashing_stations=- priority_stations=1 limited_stations=1 silent_stations=1 held=yes",
+    "station=1 need=1 route=ok slots=- short=1 clash=- quota=0",
+  ]
+}
