@@ -60,15 +60,15 @@ fn set_frame(frame: Frame) {
   saved = database.state().negotiation.frame
   if saved == frame { return }
   state.change((talks, _) => {
-    priority = talks.network.priority
-    if talks != Negotiation(saved, priority) {
+    (priority, is_hold_requested) = (talks.network.priority, talks.is_hold_requested)
+    if talks != Negotiation(saved, priority, is_hold_requested) {
       fail config.exit_error(
         2,
         "this data is for --slots {saved.slot_count} --slot-ms {saved.slot_ms}",
       )
     }
 
-    talks = Negotiation(frame, priority)
+    talks = Negotiation(frame, priority, is_hold_requested)
   })
 }
 

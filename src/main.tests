@@ -184,7 +184,7 @@ test "the post retires a station that holds up a repair, and it can join again" 
 test "only the post can use the post's commands" {
   with_server(() => {
     sign_in([1])
-    for request in ["LIST", "HEARS 2", "PRIORITY 1", "RETIRE 2"] {
+    for request in ["LIST", "HEARS 2", "PRIORITY 1", "RETIRE 2", "HOLD", "RESUME"] {
       expect send(1, request) == "ERR forbidden"
     }
   })
@@ -370,8 +370,7 @@ fn slots_of(stations: [Int]) -> List<Text> {
   stations.map(station => field(status(station), "slots"))
 }
 
-// Two branches, and then a link between their tips. Now 3 clashes with 2, and 4 with 1.
-fn set_up_fork() {
+fn set_up_branches() {
   set_up([
     "send=1 to=0 hears=0",
     "send=1 to=0 hears=0",
@@ -380,6 +379,11 @@ fn set_up_fork() {
     "send=1 to=0 hears=0",
   ])
   expect slots_of([1, 2, 3, 4, 5]) == ["0,2", "1,3", "1", "0", "4"]
+}
+
+// Two branches, and then a link between their tips. Now 3 clashes with 2, and 4 with 1.
+fn set_up_fork() {
+  set_up_branches()
   _ = send(3, "REPORT send=1 to=1 hears=1,4")
   expect status(0).contains(" clashing_stations=1,2,3,4 next=6 ")
   expect field(status(0), "waiting_for") == "3,4"
@@ -666,6 +670,147 @@ test "a newcomer gets a station's last slot only by priority" {
     come_to_rest()
     expect slot_counts([1]) == [1] and quotas_of([2, 3]).sorted() == ["", "0"]
     expect field(send(0, "RETIRE 1"), "priority_stations") == "9"
+  })
+}
+
+// ## Holding the schedule
+
+const ridge_at_rest = "OK running=3 short_stations=- clashing_stations=-"
+
+fn expect_offer(summary: Str, version: Int, waiting_for: Str) {
+  expect number(summary, "next") == version and field(summary, "waiting_for") == waiting_for
+  expect field(summary, "phase") == "offered" and field(summary, "held") == ""
+}
+
+test "a hold and its end can be repeated, and are no news to a station" {
+  with_frame(16, () => {
+    set_up_ridge()
+    for _ in 0..2 { expect send(0, "HOLD") == "{ridge_at_rest} held=yes" }
+    for _ in 0..2 { expect send(0, "RESUME") == ridge_at_rest }
+    for station in 1..=5 { expect news(station) == [] }
+  })
+}
+
+test "shortfalls show during a hold, and one offer meets them after it" {
+  with_frame(16, () => {
+    set_up_ridge()
+    _ = send(0, "HOLD")
+    expect send(1, "REPORT send=3 to=0 hears=0")
+      == "OK station=1 need=5 route=ok slots=0,3,5 short=2 clash=- quota=1"
+    _ = send(4, "REPORT send=1 to=0 hears=0")
+    pass_frames(12, answering: [])
+    expect status(0)
+      == "OK running=3 short_stations=1,4 clashing_stations=- limited_stations=1,4 held=yes"
+
+    expect_offer(send(0, "RESUME"), 4, waiting_for: "1,4")
+    come_to_rest()
+    expect status(0) == "OK running=4 short_stations=- clashing_stations=-"
+  })
+}
+
+test "a hold drops an open offer, and nobody becomes silent over it" {
+  with_frame(16, () => {
+    set_up_ridge()
+    _ = send(1, "REPORT send=3 to=0 hears=0")
+    _ = send(4, "REPORT send=1 to=0 hears=0")
+    expect field(send(1, "ACK 5"), "phase") == "acked"
+    held = send(0, "HOLD")
+    expect held
+      == "OK running=3 short_stations=1,4 clashing_stations=- limited_stations=1,4 held=yes"
+    expect news(1) == ["NEWS station=1 need=5 route=ok slots=0,3,5 short=2 clash=- quota=1"]
+    expect news(4) == ["NEWS station=4 need=1 route=ok slots=- short=1 clash=- quota=0"]
+    expect send(4, "ACK 5") == "ERR stale"
+
+    pass_frames(12, answering: [])
+    expect status(0) == held
+    expect_offer(send(0, "RESUME"), 6, waiting_for: "1,4")
+    expect field(status(0), "silent_stations") == ""
+  })
+}
+
+test "a clash lasts until the hold ends" {
+  with_frame(16, () => {
+    set_up_branches()
+    _ = send(0, "HOLD")
+    expect send(3, "REPORT send=1 to=1 hears=1,4").ends_with(" slots=1 short=0 clash=1")
+    expect status(0) == "OK running=5 short_stations=- clashing_stations=1,2,3,4 held=yes"
+
+    expect_offer(send(0, "RESUME"), 6, waiting_for: "3,4")
+    come_to_rest()
+    expect status(0) == "OK running=6 short_stations=- clashing_stations=-"
+  })
+}
+
+test "a hold survives a restart, with all that was taken during it" {
+  with_frame(16, () => {
+    set_up_ridge()
+    _ = send(0, "HOLD")
+    _ = send(1, "REPORT send=3 to=0 hears=0")
+    for request in ["PRIORITY 1", "RETIRE 2"] { _ = send(0, request) }
+    if each(true, false) { power_loss() }
+    start([])
+    reconnect([0, 2])
+    expect status(0)
+      == "OK running=3 short_stations=1 clashing_stations=- priority_stations=1 limited_stations=3 held=yes"
+    expect slots_of([2]) == ["-"]
+  })
+}
+
+test "a silent station stays silent through a hold, and the offer after it goes around it" {
+  with_frame(16, () => {
+    set_up_ridge()
+    _ = send(1, "REPORT send=3 to=0 hears=0")
+    pass_frames(12, answering: [])
+    held = send(0, "HOLD")
+    expect field(held, "next") == "" and held.ends_with(" silent_stations=1 held=yes")
+
+    _ = send(4, "REPORT send=1 to=0 hears=0")
+    resumed = send(0, "RESUME")
+    expect_offer(resumed, 5, waiting_for: "4")
+    expect field(resumed, "silent_stations") == "1"
+  })
+}
+
+test "a refused request neither begins a hold nor ends one" {
+  with_frame(16, () => {
+    set_up_ridge()
+    expect send(1, "HOLD") == "ERR forbidden" and send(0, "HOLD 5") == "ERR bad"
+    expect status(0) == ridge_at_rest
+
+    _ = send(0, "HOLD")
+    expect send(1, "RESUME") == "ERR forbidden" and send(0, "RESUME now") == "ERR bad"
+    expect status(0) == "{ridge_at_rest} held=yes"
+  })
+}
+
+test "a hold waits for an agreed switch, even over a power failure" {
+  with_frame(16, () => {
+    set_up_ridge()
+    _ = send(1, "REPORT send=3 to=0 hears=0")
+    _ = send(1, "ACK 4")
+    agreed = status(0)
+    expect field(agreed, "phase") == "agreed"
+    expect send(0, "HOLD") == agreed and news(1) == []
+
+    power_loss()
+    start([])
+    reconnect([0, 4])
+    _ = send(4, "REPORT send=1 to=0 hears=0")
+    expect field(news(0).join(" "), "held") == ""
+    pass_frames(5, answering: [])
+    expect news(0)
+      == ["NEWS running=4 short_stations=4 clashing_stations=- limited_stations=4 held=yes"]
+  })
+}
+
+test "a hold doesn't fix the frame, and is kept in a new one" {
+  with_server(() => {
+    sign_in([0])
+    _ = send(0, "HOLD")
+    start(["--listen", "127.0.0.1:8090", "--slots", "6"])
+    expect send(1, "HELLO {token(1)}").contains(" frame_slots=6 ")
+    reconnect([0])
+    expect status(0) == "OK running=0 short_stations=- clashing_stations=- held=yes"
   })
 }
 

@@ -170,8 +170,12 @@ spec fn Negotiation.keeps_radios_on_air(self, now: FrameNumber) -> Bool {
   }
 }
 
-pub fn Negotiation.new(frame: Frame, priority: Set<Station> = Set()) -> Negotiation {
-  Negotiation { frame, network: Network { priority } }
+pub fn Negotiation.new(
+  frame: Frame,
+  priority: Set<Station> = Set(),
+  is_hold_requested: Bool = false,
+) -> Negotiation {
+  Negotiation { frame, network: Network { priority }, is_hold_requested }
 }
 
 // The version that was acknowledged isn't the running one, or the one that's on its way.

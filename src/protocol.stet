@@ -9,6 +9,8 @@ pub type Request =
   | prioritize(Set<Station>)
   | list
   | retire(Station)
+  | hold
+  | resume
 
 // Why a request was refused. The caller gets "ERR" and the case's name.
 pub type Refusal =
@@ -32,7 +34,7 @@ pub fn Request.check(self, caller: Station) {
       if caller != post { fail Refusal.forbidden }
       if station == post { fail Refusal.bad }
     }
-    :list => if caller != post { fail Refusal.forbidden }
+    :list | :hold | :resume => if caller != post { fail Refusal.forbidden }
     :acknowledge(_) | :status => {}
   }
 }
@@ -54,7 +56,10 @@ pub fn parse(line: [u8]) -> Request {
     ["PRIORITY", stations] => :prioritize(parse_stations(stations))
     ["LIST"] => :list
     ["RETIRE", station] => :retire(parse_station(station))
+    ["HOLD"] => :hold
+    ["RESUME"] => :resume
     ["REPORT" | "ACK" | "STATUS" | "HEARS" | "PRIORITY" | "LIST" | "RETIRE", ..] => fail Refusal.bad
+    ["HOLD" | "RESUME", ..] => fail Refusal.bad
     else => fail Refusal.unknown
   }
 }

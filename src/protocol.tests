@@ -23,6 +23,8 @@ test "a malformed request is refused" {
     "PRIORITY",
     "PRIORITY 256",
     "PRIORITY 1 2",
+    "HOLD 5",
+    "RESUME now",
   )
   expect parse(line) fails :bad
 }

@@ -125,6 +125,8 @@ fn carry_out(caller: Station, line: [u8]) -> Request {
     })
     :prioritize(stations) => state.change((talks, now) => talks.prioritize(stations, now))
     :retire(station) => state.change((talks, now) => talks.retire(station, now))
+    :hold => state.change((talks, _) => talks.hold())
+    :resume => state.change((talks, now) => talks.resume(now))
     :status | :list => {}
   }
 
