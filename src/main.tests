@@ -874,6 +874,37 @@ test "the last acknowledgment either beats a new priority list or is refused" {
   })
 }
 
+test "the last acknowledgment either beats a hold or is refused" {
+  with_server(() => {
+    offer_half()
+    sign_in([0])
+    _ = send(1, "ACK 2")
+    (acked, held) =
+      simulate(only: [], () => { tasks.all(() => send(2, "ACK 2"), () => send(0, "HOLD")) })
+
+    wait(20s)
+    outcome = [field(held, "held"), field(status(0), "held")] + slots_of([1, 2])
+    expect outcome
+      == if acked == "ERR stale" {
+        ["yes", "yes", "0,1,2,3", "-"]
+      } else {
+        ["", "yes", "2,3", "0,1"]
+      }
+  })
+}
+
+test "a report that races with the end of a hold gets its offer" {
+  with_server(() => {
+    sign_in([0, 1])
+    _ = send(0, "HOLD")
+    _ = simulate(only: [], () => {
+      tasks.all(() => send(1, "REPORT send=1 to=0 hears=0"), () => send(0, "RESUME"))
+    })
+
+    expect_offer(status(0), 1, waiting_for: "1")
+  })
+}
+
 // These run many times, each with a crash, a power loss or a bad disk at a different write.
 test "whatever fails, a confirmed acknowledgment is kept, and nothing starts without it" {
   with_server(() => {
@@ -888,6 +919,28 @@ test "whatever fails, a confirmed acknowledgment is kept, and nothing starts wit
     has_started = line == "OK station=1 need=4 route=ok slots=2,3 short=2 clash=- quota=2"
     is_waiting = field(line, "slots") == "0,1,2,3" and field(line, "phase") == "acked"
     expect has_started or (is_waiting and not reply.starts_with("OK"))
+  })
+}
+
+test "whatever fails, a hold begins or ends whole, and does if that was confirmed" {
+  request = each("HOLD", "RESUME")
+  with_server(() => {
+    offer_to_two()
+    sign_in([0])
+    if request == "RESUME" { _ = send(0, "HOLD") }
+    reply = simulate(() => send(0, request))
+
+    start([])
+    reconnect([0])
+    summary = status(0)
+    outcome = (field(summary, "next"), field(summary, "held"))
+    (before, after) = if request == "HOLD" {
+      (("2", ""), ("", "yes"))
+    } else {
+      (("", "yes"), ("3", ""))
+    }
+
+    expect outcome == after or (outcome == before and not reply.starts_with("OK"))
   })
 }
 
@@ -975,6 +1028,8 @@ type Action =
   | acknowledges(Member)
   | all_acknowledge
   | retires(Member)
+  | holds
+  | resumes
   | frames_pass(pairs: Few)
   | power_fails
 
@@ -1014,6 +1069,14 @@ fn act(action: Action, edit talks: Negotiation) {
     :retires(station) => {
       talks.retire(station, now)
       expect send(post, "RETIRE {station}") == "OK {status_text.lines(talks)[post]}"
+    }
+    :holds => {
+      talks.hold()
+      expect send(post, "HOLD") == "OK {status_text.lines(talks)[post]}"
+    }
+    :resumes => {
+      talks.resume(now)
+      expect send(post, "RESUME") == "OK {status_text.lines(talks)[post]}"
     }
     :frames_pass(pairs) => {
       scenarios.move_clock(8m * pairs)

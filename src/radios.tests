@@ -76,6 +76,7 @@ type Hillside {
   // A demand or the priority list has changed since this repair's plan.
   is_held_back: Bool = false,
   left_out: Set<Int> = Set(),  // These needed nothing when this repair was planned.
+  wants_hold: Bool = false,    // The post has sent HOLD, and no RESUME since.
 }
 
 fn Hillside.new(slot_count: SmallFrame) -> Hillside {
@@ -142,6 +143,22 @@ fn Hillside.play(edit self, step: Step) {
   @expect_radios_in_their_slots()
 }
 
+fn Hillside.hold(edit self) {
+  @wants_hold = true
+  if @offer is some(offer) and not offer.is_agreed { @offer = none }
+  @talks.hold()
+  @judge()
+  @expect_radios_in_their_slots()
+}
+
+fn Hillside.resume(edit self) {
+  @wants_hold = false
+  @talks.resume(@now)
+  @judge()
+  @expect_radios_in_their_slots()
+  if @has_clash(@running) { expect @offer is not none }
+}
+
 fn Hillside.receive_acknowledgment(edit self, station: Member, version: Int) {
   if edit @offer is some(offer) and offer.version == version {
     offer.acknowledged.add(station)
@@ -198,6 +215,7 @@ fn Hillside.judge(edit self) {
 fn Hillside.follow_offer(edit self) {
   shown = numbers(@lines[0], "next").first()
   if @offer is some(was) and was.is_agreed { expect shown == was.version }
+  if @wants_hold and @offer is none { expect @lines.all(line => not line.contains("next")) }
 
   earlier = @offer.take()
   version = shown else return
@@ -470,6 +488,9 @@ fn Hillside.expect_true_quotas(self) {
     }
   }
 
+  is_held = @wants_hold and @offer is none
+  expect @lines.count(line => line.contains("held")) == if is_held { 1 } else { 0 }
+  if is_held { ending.add(" held=yes") }
   expect @lines[0].ends_with(ending)
 }
 
@@ -548,6 +569,53 @@ test "stations that stop answering keep their slots, and hold up nobody else" (
   }
 
   hillside.come_to_rest()
+}
+
+type FewSteps = List<Step> where it.size <= 12
+
+// What happens before the post sends HOLD, and between that and RESUME. A switch is only agreed for
+// a few frames, so `is_agreed` makes HOLD come then.
+data Visit { before: FewSteps, is_agreed: Bool, during: FewSteps, is_long: Bool }
+
+type Visits = List<Visit> where it.size <= 3
+
+test "whenever a hold comes, radios stay in their slots, and all is put right after it" (
+  slot_count: SmallFrame,
+  next_hops: [Peer; 5],
+  visits: Visits,
+) {
+  set_time_limit(120s)
+  var hillside = working_hillside(slot_count, next_hops)
+  for Visit { before, is_agreed, during, is_long } in visits {
+    for step in before { hillside.play(step) }
+    if is_agreed { hillside.play(:all_acknowledge) }
+    hillside.hold()
+    for step in during { hillside.play(step) }
+    if is_long { hillside.pass_without(Set(), 10) }
+    hillside.resume()
+  }
+
+  hillside.come_to_rest()
+}
+
+test "a radio that hears of an agreement, and not of the hold after it, switches with the node" {
+  var hillside = Hillside(2)
+  for step in [
+    Step.reports(1, 2, 0, 0),
+    :all_acknowledge,
+    :frames_pass(4),
+    :reports(2, 2, 0, 0),
+    :all_acknowledge,
+    :listens(2),
+  ] {
+    hillside.play(step)
+  }
+
+  hillside.hold()
+  hillside.play(:listens(1))
+  hillside.play(:frames_pass(4))
+  expect [1, 2].map(at => hillside.radios[at].on_air(hillside.now)) == [[1], [0]]
+  expect hillside.lines[0].ends_with(" held=yes")
 }
 
 test "a station goes off the air when silent ones near it have every slot" {
