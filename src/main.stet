@@ -19,7 +19,7 @@ import ./talk
 import ./timer
 
 // Nothing is reported or acknowledged in a station's name, except on a connection that signed in as
-// that station. Only the post retires a station, or says which come first.
+// that station. Only the post retires a station, says which come first, or begins or ends a hold.
 claim before Negotiation.report(_, station, _, _) inside talk.handle_connection {
   talk.sign_in returned some(station)
 }
@@ -33,6 +33,12 @@ claim before Negotiation.retire(_, _, _) inside talk.handle_connection {
 }
 
 claim before Negotiation.prioritize(_, _, _) inside talk.handle_connection {
+  talk.sign_in returned some(post)
+}
+
+claim before Negotiation.hold(_) inside talk.handle_connection { talk.sign_in returned some(post) }
+
+claim before Negotiation.resume(_, _) inside talk.handle_connection {
   talk.sign_in returned some(post)
 }
 

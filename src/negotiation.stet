@@ -50,6 +50,9 @@ pub type Negotiation {
     next.version == @last_version and next.version > @running_version
   }
 
+  // No offer is open during a hold, or while one is waiting for a switch.
+  claim if @is_hold_requested and @next is some(next) { next.is_agreed }
+
   // No slot that's in use or on offer lies outside the frame.
   claim fits_frame(@running, @frame.slot_count)
   claim if @next is some(next) { fits_frame(next.schedule, @frame.slot_count) }
@@ -72,6 +75,10 @@ pub type Negotiation {
     identical(@network, old @network)
   }
   claim every method except [acknowledge, retire] { keeps_silences(old self, self, none) }
+  claim every method except [hold, resume] { @is_hold_requested == old @is_hold_requested }
+  claim every method except [resume] {
+    if old @is_hold_requested { stays_still(old self, self) }
+  }
 
 pub Negotiation is store.Row
 
@@ -126,9 +133,16 @@ spec fn Negotiation.is_stuck(self) -> Bool {
   }
 }
 
-// A clash in the running schedule, with nothing on its way, would last for good.
+// A clash in the running schedule, with nothing on its way and no hold to end, would last for good.
 spec fn Negotiation.ignores_clash(self) -> Bool {
-  @next is none and not is_clash_free(@network, @running)
+  @next is none and not @is_hold_requested and not is_clash_free(@network, @running)
+}
+
+// Nothing new is offered, and nobody becomes silent.
+spec fn stays_still(before: Negotiation, after: Negotiation) -> Bool {
+  after.last_version == before.last_version
+    and (before.next is not none or after.next is none)
+    and every station in after.silence.stations { before.silence.stations.has(station) }
 }
 
 // Whoever was silent still is, apart from the station that a change is for.
@@ -313,12 +327,23 @@ spec fn is_same_for_others(before: Schedule, after: Schedule, station: Station) 
 // Drops an open offer, and makes no other until `resume`. An agreed switch still goes ahead, since
 // a radio that missed the news would make it anyway.
 pub fn Negotiation.hold(edit self) {
+  claim @is_hold_requested
+  claim @is_held() == not (old @next is some(was) and was.is_agreed)
+  claim if old @is_hold_requested { identical(self, old self) }
+
   if @next is some(next) and not next.is_agreed { @next = none }
   @is_hold_requested = true
 }
 
 // Ends a hold, or cancels one that's waiting for a switch.
 pub fn Negotiation.resume(edit self, now: FrameNumber) {
+  claim not @is_hold_requested
+  claim gives_notice(old self, self, now)
+  claim if not old @is_hold_requested { identical(self, old self) }
+  claim if (old self).is_held() and @next is some(next) {
+    next.version > old @last_version and next.from == now + 4 and next.acknowledged.is_empty()
+  }
+
   if not @is_hold_requested { return }
   @is_hold_requested = false
   @silence.count(Set(), now)  // What was owed to the dropped offer no longer counts.

@@ -45,6 +45,15 @@ pub fn gives_notice(before: Negotiation, after: Negotiation, time: Moment) -> Bo
   was_agreed or not next.is_agreed or start_ms(after, next.from) - time.ms() > start_ms(after, 1)
 }
 
+// A held schedule keeps its slots, and for as long as the hold lasts, nothing is offered and nobody
+// becomes silent.
+pub fn keeps_hold(before: Negotiation, after: Negotiation) -> Bool {
+  if not before.is_hold_requested or before.next is not none { return true }
+  only_frees_retired(before.running, after.running, after)
+    and (not after.is_hold_requested
+      or (after.next is none and before.silence.stations.has_all(after.silence.stations)))
+}
+
 // One change reports, acknowledges or retires for one station at most.
 pub fn concerns_one_station(before: Negotiation, after: Negotiation, time: Moment) -> Bool {
   has_switched = is_switch(before, after, time)

@@ -48,6 +48,9 @@ pub State is saved_state.Stored {
     gave_notice = tx.keeps_rule("a switch has notice", promises.gives_notice(was, talks, time))
     proved require gave_notice
 
+    kept_hold = tx.keeps_rule("a held schedule stays still", promises.keeps_hold(was, talks))
+    proved require kept_hold
+
     kept_to_one =
       tx.keeps_rule("a change is for one station", promises.concerns_one_station(was, talks, time))
     proved require kept_to_one

@@ -7,6 +7,8 @@ type Event =
   | acks(Station, version: Int)
   | retires(Station)
   | advances
+  | holds
+  | resumes
 
 // Each event comes with the number of its frame. A frame lasts 16 seconds.
 type History = List<(Event, FrameNumber)>
@@ -19,6 +21,8 @@ fn state_after(history: History, frame: Frame = Frame {}) -> State {
       :acks(station, version) => talks.acknowledge(station, version, now)
       :retires(station) => talks.retire(station, now)
       :advances => talks.advance(now)
+      :holds => talks.hold()
+      :resumes => talks.resume(now)
     }
   }
 
@@ -43,7 +47,9 @@ const agreed: History = half_acked + [(:acks(2, 2), 0)]
 const running: History = agreed + [(:advances, 4)]
 
 test "each step of a fair negotiation is allowed" {
-  history = running + [(:reports(2, 2), 5), (:retires(1), 5), (:acks(2, 3), 20), (:retires(2), 20)]
+  history = running
+    + [(:reports(2, 2), 5), (:retires(1), 5), (:acks(2, 3), 20), (:retires(2), 20)]
+    + [(:holds, 20), (:advances, 22), (:reports(1, 1), 22), (:resumes, 22), (:holds, 22)]
   for done, (_, now) in history {
     (before, after) = (state_after(history[..done]), state_after(history[..done + 1]))
     expect refusal(before, after, now * 16_000) is none
@@ -99,4 +105,13 @@ test "one change can't acknowledge, report or retire for two stations" {
   expect_refused(offered, agreed, rule)
   expect_refused([], offered, rule)
   expect_refused(running, running + [(:retires(1), 5), (:retires(2), 5)], rule)
+}
+
+test "a hold can't call off an agreed switch" {
+  expect_refused(agreed, half_acked + [(:holds, 0)], "an agreement is final")
+}
+
+test "nobody becomes silent during a hold" {
+  hold: History = [(:holds, 9)]
+  expect_refused(offered + hold, offered + [(:advances, 9)] + hold, "a held schedule stays still")
 }

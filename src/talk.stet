@@ -98,7 +98,7 @@ fn greeting() -> Text {
 fn carry_out(caller: Station, line: [u8]) -> Request {
   claim if succeeds and result is not (:status | :list) { state.change returned _ }
 
-  // What's acknowledged, retired, put first or reported is what the line says.
+  // What's acknowledged, retired, put first, held, resumed or reported is what the line says.
   claim before Negotiation.acknowledge(_, _, version, _) {
     protocol.parse returned :acknowledge(version)
   }
@@ -108,6 +108,8 @@ fn carry_out(caller: Station, line: [u8]) -> Request {
     protocol.parse returned :prioritize(stations)
   }
 
+  claim before Negotiation.hold(_) { protocol.parse returned :hold }
+  claim before Negotiation.resume(_, _) { protocol.parse returned :resume }
   claim before Negotiation.report(_, _, report, _) {
     protocol.parse returned :report(report)
       or (report.demand == 0 and protocol.parse returned :post_hears(report.hears))
