@@ -105,5 +105,13 @@ fn main() {
   quotas = come_to_rest(port).flat_map(row => numbers(row, "quota"))
   if quotas != [0, 1_024 - 253 * 4] { panic("with priority, the quotas are {quotas}") }
 
+  // Every station reports during a hold, and nothing is offered until it ends.
+  _ = ask(port, 0, "HOLD")
+  _ = tasks.map(stations, station => report(port, station, 3))
+  held = ask(port, 0, "STATUS")[0]
+  if held.contains("next=") or not held.ends_with(" held=yes") { panic("a hold shows {held}") }
+  if not ask(port, 0, "RESUME")[0].contains(" phase=offered ") { panic("RESUME made no offer") }
+  check(come_to_rest(port), used: 765, short: 0)
+
   if exec.stop(server, :term, 10s) is not :exited(0) { panic("the server didn't stop cleanly") }
 }
