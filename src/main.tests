@@ -814,6 +814,80 @@ test "a hold doesn't fix the frame, and is kept in a new one" {
   })
 }
 
+// ## Reports while an offer is open
+
+// Waits until just after the next of `with_frame`'s frames has begun.
+fn next_frame() {
+  wait(Frame { slot_count: 1, slot_ms: 10_000 }.time_left(Clock.now()) + 10ms)
+}
+
+test "a repair is agreed while another station's links keep changing" {
+  with_frame(16, () => {
+    set_up_fork()
+    next_frame()
+    expect send(5, "REPORT send=2 to=0 hears=0,9")
+      == "OK station=5 need=2 route=ok slots=4 short=1 clash=- quota=1"
+    for text in ["send=1 to=0 hears=0", "send=2 to=0 hears=0,9"] {
+      next_frame()
+      _ = send(5, "REPORT {text}")
+    }
+
+    expect field(send(3, "ACK 6"), "phase") == "acked"
+    expect field(send(4, "ACK 6"), "phase") == "agreed"
+    pass_frames(2, answering: [])
+    expect status(0).starts_with("OK running=6 short_stations=5 clashing_stations=- next=7 ")
+    expect field(status(5), "next_slots") == "4,5"
+  })
+}
+
+// Station 4 is offered slot 2 in version 4, at the start of a frame.
+fn offer_to_newcomer() {
+  next_frame()
+  expect send(4, "REPORT send=1 to=0 hears=0").contains(" next=4 phase=offered ")
+  expect field(status(4), "next_slots") == "2"
+}
+
+test "a new demand waits for a newcomer's switch" {
+  with_frame(16, () => {
+    set_up_ridge()
+    _ = send(0, "PRIORITY 4")
+    offer_to_newcomer()
+    next_frame()
+    expect send(2, "REPORT send=2 to=0 hears=0")
+      == "OK station=2 need=2 route=ok slots=1 short=1 clash=- quota=1"
+    expect_offer(status(0), 4, waiting_for: "4")
+
+    _ = send(4, "ACK 4")
+    pass_frames(3, answering: [])
+    expect slots_of([4]) == ["2"]
+    expect_offer(status(0), 5, waiting_for: "2")
+  })
+}
+
+test "a new demand in an offer's first frame is offered at once" {
+  with_frame(16, () => {
+    set_up_ridge()
+    _ = send(0, "PRIORITY 4")
+    offer_to_newcomer()
+    _ = send(2, "REPORT send=2 to=0 hears=0")
+    expect_offer(status(0), 5, waiting_for: "2,4")
+  })
+}
+
+test "a later report replaces an offer that would clash, and withdraws one that isn't needed" {
+  with_frame(16, () => {
+    set_up_ridge()
+    offer_to_newcomer()
+    next_frame()
+    reply = send(4, "REPORT send=1 to=0 hears=0,3")
+    expect field(reply, "next") == "5" and field(reply, "next_slots") == "6"
+
+    next_frame()
+    expect field(send(4, "REPORT send=0 to=0 hears=0,3"), "next") == ""
+    expect status(0) == ridge_at_rest and send(4, "ACK 5") == "ERR stale"
+  })
+}
+
 // ## Races and faults
 
 test "stations that report at once get one offer, and agree to it at once" {
