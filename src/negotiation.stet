@@ -174,6 +174,17 @@ spec fn gives_notice(before: Negotiation, after: Negotiation, now: FrameNumber) 
   }
 }
 
+// After an offer's first frame, its acknowledgments can't go stale, unless it has come to clash,
+// waits for a silent station or is withdrawn. Only in its first frame is an offer 4 frames ahead.
+spec fn spares_offer(before: Negotiation, after: Negotiation, now: FrameNumber) -> Bool {
+  if before.next is some(was)
+      and was.from < now + 4
+      and is_clash_free(after.network, was.schedule)
+      and every at in after.silence.stations { was.schedule.slots[at] == before.running.slots[at] } {
+    after.next == was or after.next is none
+  }
+}
+
 // From an offer's frame on, a radio that has acknowledged it stays off the slots that it's giving
 // up. So while the offer is open, that frame has to stay far enough away to hear more before it.
 spec fn Negotiation.keeps_radios_on_air(self, now: FrameNumber) -> Bool {
@@ -200,6 +211,7 @@ pub fn Negotiation.report(edit self, station: Station, report: Report, now: Fram
   claim @network.priority == old @network.priority
   claim keeps_other_reports(old @network, @network, station)
   claim gives_notice(old self, self, now)
+  claim spares_offer(old self, self, now)
 
   // A report only sets a repair back if it has news of a link or a route.
   claim if old @next is some(was) and not is_clash_free(old @network, old @running) {
@@ -230,6 +242,7 @@ pub fn Negotiation.prioritize(edit self, stations: Set<Station>, now: FrameNumbe
   claim @network.priority == stations
   claim identical(@network.reports, old @network.reports)
   claim gives_notice(old self, self, now)
+  claim spares_offer(old self, self, now)
   claim if old @next is some(was) and not is_clash_free(old @network, old @running) { @next == was }
 
   if @network.priority == stations { return }

@@ -53,6 +53,7 @@ type Slots = List<List<Int>>
 data Offer {
   version: Int,
   slots: Slots,
+  made_in: Int,
   from: Int,
   acknowledged: Set<Int> = Set(),
   is_agreed: Bool = false,
@@ -76,6 +77,7 @@ type Hillside {
   // A demand or the priority list has changed since this repair's plan.
   is_held_back: Bool = false,
   left_out: Set<Int> = Set(),  // These needed nothing when this repair was planned.
+  is_outdated: Bool = false,   // This offer has had to stand through a later frame's report.
   wants_hold: Bool = false,    // The post has sent HOLD, and no RESUME since.
 }
 
@@ -97,7 +99,7 @@ fn Hillside.play(edit self, step: Step) {
 
       @told[station] = Told { demand, next_hop, hears }
       @talks.report(station, report(demand, next_hop, [hears]), @now)
-      @judge()
+      @judge_report()
       if repair is not none { expect @offer == repair }
     }
     :changes_demand(station, demand) => {
@@ -107,14 +109,14 @@ fn Hillside.play(edit self, step: Step) {
     :post_hears(hears) => {
       @told[0] = Told { demand: 0, next_hop: 0, hears }
       @talks.report(0, report(0, 0, if hears == 0 { [] } else { [hears] }), @now)
-      @judge()
+      @judge_report()
     }
     :prioritizes(stations) => {
       repair = if @has_clash(@running) { @offer } else { none }
       if repair is not none { @is_held_back = true }
       @priority = Set.of(stations.map(station => Int(station)))
       @talks.prioritize(Set.of(stations.map(station => network.Station(station))), @now)
-      @judge()
+      @judge_report()
       if repair is not none { expect @offer == repair }
     }
     :retires(station) => {
@@ -211,6 +213,18 @@ fn Hillside.judge(edit self) {
   @expect_all_slots_usable()
 }
 
+// After its first frame, an offer outlasts a report or a priority list, unless it would now clash,
+// or it waits for a silent station, or nothing needs changing any more.
+fn Hillside.judge_report(edit self) {
+  was = copy @offer else return @judge()
+  waits_for_silent = @silent.any(at => was.slots[at] != @running[at])
+  if was.made_in == @now or waits_for_silent or @has_clash(was.slots) { return @judge() }
+
+  @is_outdated = true
+  @judge()
+  if @offer is none { @expect_nobody_held_up() } else { expect @offer == was }
+}
+
 // The node chooses what to offer, and when to replace an offer. The model says what follows.
 fn Hillside.follow_offer(edit self) {
   shown = numbers(@lines[0], "next").first()
@@ -227,7 +241,7 @@ fn Hillside.follow_offer(edit self) {
     }
   })
 
-  var offer = Offer { version, slots, from: @now + 4 }
+  var offer = Offer { version, slots, made_in: @now, from: @now + 4 }
   if earlier is some(was) and was.version == version {
     offer = was
   } else {
@@ -236,6 +250,7 @@ fn Hillside.follow_offer(edit self) {
     @left_out.clear()
     @gone_around.clear()
     @is_held_back = false
+    @is_outdated = false
     @expect_nothing_wasted(slots)
   }
 
@@ -247,7 +262,7 @@ fn Hillside.follow_offer(edit self) {
   waiting = changed.filter(at => not offer.acknowledged.has(at))
   if not offer.is_agreed {
     expect not @has_clash(slots)
-    @expect_nobody_displaced(slots)
+    if not @is_outdated { @expect_nobody_displaced(slots) }
     has_given_up_slots =
       offer.acknowledged.any(at => @running[at].any(slot => not slots[at].has(slot)))
     offer.is_agreed = waiting.is_empty()
@@ -333,8 +348,8 @@ fn Hillside.expect_nothing_wasted(self, slots: Slots) {
   }
 }
 
-// The node may only wait for a silent station if the others have nothing to gain without it. When
-// one comes back, the node has until the next frame to see to it.
+// The node may only withdraw an offer, or wait for a silent station, if those that aren't silent
+// have nothing to gain. When one comes back, the node has until the next frame to see to it.
 fn Hillside.expect_nobody_held_up(self) {
   of_silent: Slots = List.filled_by(8, at => if @silent.has(at) { @running[at] } else { [] })
   if @has_clash(of_silent) or @return_frame == @now { return }
@@ -572,6 +587,23 @@ test "stations that stop answering keep their slots, and hold up nobody else" (
 }
 
 type FewSteps = List<Step> where it.size <= 12
+
+// Drawn steps mostly fall in one frame, where any report may replace an offer.
+test "an offer outlasts what's reported in later frames" (
+  slot_count: SmallFrame,
+  next_hops: [Peer; 5],
+  steps: FewSteps,
+) {
+  set_time_limit(120s)
+  var hillside = working_hillside(slot_count, next_hops)
+  for turn, step in steps {
+    hillside.play(:changes_demand(turn % 5 + 1, if turn % 2 == 0 { 0 } else { 2 }))
+    hillside.begin_frame()
+    hillside.play(step)
+  }
+
+  hillside.come_to_rest()
+}
 
 // What happens before the post sends HOLD, and between that and RESUME. A switch is only agreed for
 // a few frames, so `is_agreed` makes HOLD come then.
