@@ -17,6 +17,7 @@
 11. If the priority traffic alone would make a roomy frame, and nobody is silent, no priority station whose route is `ok` is limited once the schedule has come to rest. A held schedule hasn't.
 12. While the post's status says `held=yes`, my slots don't change, unless I'm retired.
 13. Only the post can begin or end a hold.
+14. After an offer's first frame, no report or priority list makes my acknowledgment stale, unless the offer would now clash, waits for a silent station or isn't needed any more.
 
 ## Other rules
 - Either side's report makes a link, and so does forwarding. The post, and a station that's heard but never calls, each count as a hop.
@@ -28,8 +29,9 @@
 - If small changes leave a shortfall, and planning from nothing leaves none, the larger change is offered. A plan around silent stations starts from just their slots, and their own shortfalls only rule it out if their routes are `ok`.
 - An offer is for 4 frames ahead, and never expires. If the last acknowledgment is late, the switch is 2 frames after it.
 - An offer can't be put off while the node can't save. A radio that has acknowledged it then stays off the slots that it's giving up, and its status doesn't count them as short. Nor does a station become silent until the node can save that.
-- A report or `PRIORITY` replaces an open offer only if that now clashes, no longer suits the needs or shares the frame as above, or waits for a station that needn't change. Everyone then has to acknowledge the new version.
-- While the running schedule has a clash, neither `PRIORITY` nor a report that changes only `send` replaces the open offer. Their slots are offered after the switch, or sooner if something else makes the node plan again.
+- Where rule 14 doesn't protect an open offer, a report or `PRIORITY` replaces it only if it now clashes, no longer suits the needs or shares the frame as above, or waits for a station that needn't change. `RETIRE` and a new silence do so in any frame, and take in the reports that were waiting. Everyone then has to acknowledge the new version.
+- An offer that rule 14 protects is only withdrawn if nothing at all needs changing. So a station may have to acknowledge a change that it no longer wants, which is undone after the switch.
+- While the running schedule has a clash, neither `PRIORITY` nor a report that changes only `send` replaces the open offer, even in its first frame. Their slots are offered after the switch, or sooner if something else makes the node plan again.
 - A schedule is "issued" when it's offered and when it's agreed. A link that's reported later can make it clash, and it isn't taken back. Until its switch, that shows only in the `next_clash` of the stations that it changes. The repair is offered after the switch.
 - No slots are kept free for a silent station's shortfall. An offer that waits for it may give its slots to others, since that can't be agreed without it.
 - An ACK of the coming version ends a silence even if that version doesn't change the station, or is already agreed. An ACK of any other version doesn't.

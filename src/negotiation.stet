@@ -1,7 +1,7 @@
 // How one schedule gives way to the next. A schedule is offered, then agreed once every station
 // that it changes has acknowledged it, and it starts running at its frame. Only one is on its way
-// at a time. An offer can be replaced, but an agreement is final. Nothing is offered during a
-// hold.
+// at a time. An offer can be replaced, though seldom after its first frame, but an agreement is
+// final. Nothing is offered during a hold.
 import server/store
 import ./frame { Frame, FrameNumber }
 import ./network { Network, Report, Station, station_count }
@@ -180,7 +180,9 @@ spec fn spares_offer(before: Negotiation, after: Negotiation, now: FrameNumber) 
   if before.next is some(was)
       and was.from < now + 4
       and is_clash_free(after.network, was.schedule)
-      and every at in after.silence.stations { was.schedule.slots[at] == before.running.slots[at] } {
+      and every at in after.silence.stations {
+        was.schedule.slots[at] == before.running.slots[at]
+      } {
     after.next == was or after.next is none
   }
 }
@@ -322,7 +324,7 @@ pub fn Negotiation.retire(edit self, station: Station, now: FrameNumber) {
   @silence.end(station, now)
   @running.slots[station] = Set()
   if edit @next is some(next) { next.schedule.slots[station] = Set() }
-  @revise(network, now)
+  @revise(network, now, may_replace_firm: true)
 }
 
 spec fn keeps_other_reports(before: Network, after: Network, station: Station) -> Bool {
@@ -402,8 +404,14 @@ pub fn Negotiation.advance(edit self, now: FrameNumber) {
 }
 
 // Takes on the network, and makes, keeps, replaces or withdraws the offer to suit it.
-fn Negotiation.revise(edit self, take network: Network, now: FrameNumber) {
-  claim not @is_stuck()
+fn Negotiation.revise(
+  edit self,
+  take network: Network,
+  now: FrameNumber,
+  may_replace_firm: Bool = false,
+) {
+  claim may_replace_firm or spares_offer(old self, self, now)
+  claim if may_replace_firm { not @is_stuck() }
   claim not @ignores_clash()
   claim not @blocks_repair()
   claim gives_notice(old self, self, now)
@@ -418,6 +426,8 @@ fn Negotiation.revise(edit self, take network: Network, now: FrameNumber) {
   changed = @running.changed_by(planned)
   if changed.is_empty() {
     @next = none
+  } else if not may_replace_firm and @next is some(offer) and @is_firm(offer, network, now) {
+    // What's new is offered after the switch.
   } else if @next is some(offer) and @is_still_good(offer, network, changed, fixed) {
     @next = offer.agreed_if_complete(@running, now)
   } else {
@@ -448,6 +458,14 @@ fn Negotiation.plan(self, network: Network) -> (Schedule, Set<Station>) {
   }
 
   (planner.plan(network, @frame.slot_count, @running), Set())
+}
+
+// After its first frame, an offer stands even if there's a better one, or a station whose reports
+// kept changing would keep it stale for good. It's never again as far ahead as when it was made.
+fn Negotiation.is_firm(self, offer: Proposal, network: Network, now: FrameNumber) -> Bool {
+  offer.from < now + offer_notice
+    and not offer.waiting_for(@running).has_any(@silence.stations)
+    and not offer.schedule.has_clash(network)
 }
 
 // An offer keeps its acknowledgments if the planner can't improve it, and it isn't waiting for a

@@ -74,7 +74,7 @@ test "an acknowledgment can be repeated, and doesn't carry over to another offer
   talks.report(1, report(2, 8), 10)
   talks.report(2, report(2, 9), 10)
   talks.acknowledge(1, 4, 10)
-  talks.report(2, report(3, 9), 11)
+  talks.report(2, report(2, 9, [8]), 11)
   expect talks.acknowledge(2, 4, 11) fails Stale {}
   expect talks.offer().waiting_for(talks.running) == Set.of([1, 2])
 
@@ -88,7 +88,7 @@ test "an offer outlasts a harmless link, but not one that makes it clash" {
   talks.report(1, report(2, 8), 10)
   talks.report(2, report(2, 9), 10)
   talks.acknowledge(1, 4, 10)
-  talks.report(1, report(2, 8, [7]), 11)
+  talks.report(1, report(2, 8, [7]), each(10, 11))
   expect talks.offer().version == 4 and talks.offer().acknowledged == Set.of([1])
 
   talks.report(2, report(2, 9, [7]), 11)
@@ -96,13 +96,13 @@ test "an offer outlasts a harmless link, but not one that makes it clash" {
     == Proposal { version: 5, schedule: schedule_of([(1, [0, 2]), (2, [1, 3])]), from: 15 }
 }
 
-test "a repair keeps its acknowledgments when only a demand changes, and not when a link does" {
+test "in its first frame, a repair outlasts a new demand, and not a new link" {
   (told, version) = each((report(2, 9), 4), (report(0, 9), 4), (report(2, 9, [7]), 5))
   var talks = two_apart()
   talks.report(1, report(1, 8, [9]), 10)
   talks.report(3, report(1, 6), 10)
   talks.acknowledge(3, 4, 10)
-  talks.report(2, told, 11)
+  talks.report(2, told, 10)
   expect talks.offer().version == version and talks.offer().acknowledged.has(3) == (version == 4)
   expect talks.network.reports.get(2) == told
 }
@@ -113,8 +113,22 @@ test "a new priority list leaves a repair, an agreement and an offer that meets 
   talks.report(3, report(1, 6), 10)
   for station in each([3], [1, 2, 3]) { talks.acknowledge(station, 4, 10) }
   offer = talks.offer()
-  talks.prioritize(Set.of([2]), 11)
+  talks.prioritize(Set.of([2]), each(10, 11))
   expect talks.offer() == offer and talks.network.priority == Set.of([2])
+}
+
+test "an offer that has been put off outlasts a new demand, until a station is retired" {
+  var talks = two_apart()
+  talks.report(1, report(0, 8), 10)
+  talks.report(2, report(2, 9), 10)
+  talks.acknowledge(1, 4, 10)
+  talks.advance(15)
+  offer = talks.offer()
+  talks.report(3, report(1, 7), 15)
+  expect talks.offer() == offer and offer.from == 17
+
+  talks.retire(6, 15)
+  expect talks.offer().waiting_for(talks.running) == Set.of([1, 2, 3])
 }
 
 test "an offer is withdrawn, or stops waiting for a station, when the link behind it goes" {
@@ -198,7 +212,7 @@ fn one_silent() -> Negotiation {
 test "a station is silent after 8 whole frames, counted across versions" {
   var talks = two_apart()
   talks.report(2, report(2, 9), 10)
-  talks.report(1, report(2, 8), 15)
+  talks.report(1, report(2, 8, [9]), 15)
   expect talks.offer().version == 4 and not talks.is_due(18)
   talks.advance(19)
   expect talks.silent() == [2] and not talks.is_due(19)
@@ -210,6 +224,7 @@ test "the count starts again after an acknowledgment, or a moment when none is o
   talks.report(2, report(2, 9), 10)
   talks.acknowledge(1, 4, 15)
   talks.report(2, report(1, 9), 15)
+  talks.retire(7, 15)  // This makes the node plan again.
   talks.report(2, report(2, 9), 15)
   talks.advance(19)
   expect talks.offer().waiting_for(talks.running) == Set.of([1, 2]) and talks.silent() == []
@@ -285,7 +300,7 @@ test "an offer that goes around a silent station outlasts a harmless report" {
   offer = talks.offer()
   expect offer.waiting_for(talks.running) == Set.of([3])
 
-  talks.report(2, report(3, 9, [6]), 21)
+  talks.report(2, report(3, 9, [6]), each(20, 21))
   expect talks.offer() == offer
 }
 
