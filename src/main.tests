@@ -888,6 +888,59 @@ test "a later report replaces an offer that would clash, and withdraws one that 
   })
 }
 
+// ## Coming back
+
+// Station 1 is offered more slots in version 4, and doesn't answer.
+fn silence_relay() {
+  set_up_ridge()
+  _ = send(1, "REPORT send=3 to=0 hears=0")
+  pass_frames(12, answering: [])
+}
+
+test "a silent station is told, and only it can say that it's back, even during a hold" {
+  with_frame(16, () => {
+    silence_relay()
+    expect news(1).map(line => line.ends_with(" quota=1 silent=yes")) == [true]
+    _ = send(0, "HOLD")
+    line = "station=1 need=3 route=ok slots=0,3,5 short=0 clash=-"
+    expect send(1, "REPORT send=1 to=0 hears=0") == "OK {line} silent=yes"
+
+    expect send(0, "BACK") == "ERR forbidden" and send(2, "BACK 1") == "ERR bad"
+    expect send(2, "BACK") == "OK station=2 need=1 route=ok slots=1 short=0 clash=-"
+    expect send(0, "LIST").starts_with("ROW {line} silent=yes\n")
+
+    expect send(1, "BACK") == "OK {line}"
+    expect news(0) == ["NEWS running=3 short_stations=- clashing_stations=- held=yes"]
+    if each(true, false) { power_loss() }
+    start([])
+    reconnect([0])
+    expect send(0, "RESUME") == ridge_at_rest
+  })
+}
+
+test "a station that's back is served after the open offer, and can become silent again" {
+  with_frame(16, () => {
+    silence_relay()
+    _ = send(2, "REPORT send=2 to=0 hears=0")
+    _ = send(1, "BACK")
+    pass_frames(each(0, 2), answering: [])
+    expect_offer(status(0), 5, waiting_for: "2")
+    expect field(status(0), "silent_stations") == ""
+
+    from = number(send(2, "ACK 5"), "from")
+    wait(Moment.from_ms(from * 10_000) - Clock.now() + 1s)
+    expect_offer(status(0), 6, waiting_for: "1")
+    expect field(status(1), "next_slots").split(',').count() == 5
+
+    wait(40s)
+    expect field(send(1, "BACK"), "phase") == "offered"
+    wait(40s)
+    expect field(status(1), "silent") == ""
+    wait(10s)
+    expect field(status(1), "silent") == "yes"
+  })
+}
+
 // ## Races and faults
 
 test "stations that report at once get one offer, and agree to it at once" {
