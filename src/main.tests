@@ -1224,17 +1224,43 @@ fn expect_same_statuses(talks: Negotiation) {
   expect send(post, "LIST") == "{rows.join("")}OK {lines[post]}"
 }
 
-// radios.tests judges the negotiation itself. This is about the server around it.
-test "the server shows all that it has confirmed, even after a power failure" (actions: Actions) {
-  set_time_limit(120s)
+// Starts the node again, at the start of a long frame.
+fn with_long_frame(scenario: fn()) {
   with_server(() => {
     scenarios.move_clock(long_frame.time_left(Clock.now()))
     start(["--listen", "127.0.0.1:8090", "--slots", "4", "--slot-ms", "60000"])
     sign_in([0, 1, 2, 3])
+    scenario()
+  })
+}
+
+// radios.tests judges the negotiation itself. This is about the server around it.
+test "the server shows all that it has confirmed, even after a power failure" (actions: Actions) {
+  set_time_limit(120s)
+  with_long_frame(() => {
     var talks = Negotiation(long_frame)
     for action in actions + [:power_fails] {
       act(action, edit talks)
       expect_same_statuses(talks)
     }
+  })
+}
+
+type FewActions = List<Action> where it.size <= 6
+
+test "whatever has happened, a silent station is told, and can end that" (actions: FewActions) {
+  set_time_limit(120s)
+  with_long_frame(() => {
+    var talks = Negotiation(long_frame)
+    silencing = [Action.reports(1, 1, 0), :reports(2, 1, 0)] + List.filled(3, Action.frames_pass(2))
+    for action in silencing + actions { act(action, edit talks) }
+
+    for station in 1..=3 {
+      is_listed = field(status(post), "silent_stations").split(',').has("{station}")
+      expect status(station).ends_with(" silent=yes") == is_listed
+      expect send(station, "BACK").starts_with("OK ") and field(status(station), "silent") == ""
+    }
+
+    expect field(status(post), "silent_stations") == ""
   })
 }

@@ -484,10 +484,12 @@ fn Hillside.expect_true_quotas(self) {
   (quotas, _) = @deal(@running)
   limited = [1, 2, 3, 4, 5].filter(at => quotas[at] < (@told.get(at)?.demand else 0))
   for at in 1..=7 {
+    line = @lines[at].trim_suffix(" silent=yes")
+    expect (line != @lines[at]) == @silent.has(at) and not line.contains("silent")
     if limited.has(at) {
-      expect @lines[at].ends_with(" quota={quotas[at]}")
+      expect line.ends_with(" quota={quotas[at]}")
     } else {
-      expect not @lines[at].contains("quota")
+      expect not line.contains("quota")
     }
   }
 
