@@ -10,7 +10,7 @@
 4. I get a slot for each packet that I send or forward, or I'm told exactly how many I'm short. While I hear the node's news, waiting for another station's acknowledgment costs me no slot.
 5. In a roomy frame, as README.md defines it, and with nobody silent, a new link moves two stations at most. Otherwise getting packets through comes first, and it can move any number. A report that calls for no change moves nobody.
 6. What the node has confirmed survives a crash or a power failure.
-7. Nobody else can report or acknowledge in my name.
+7. Nobody else can report, acknowledge or send `BACK` in my name.
 8. However long I'm silent, my slots don't change until I acknowledge or am retired, and nobody within two hops is issued one that I still have.
 9. A silent station never holds up a change that can be made without it, unless it clashes with another silent one.
 10. If we all keep to our quotas, each of my packets has a slot at every hop to the post, and my quota couldn't be larger without lowering another's.
@@ -18,6 +18,7 @@
 12. While the post's status says `held=yes`, my slots don't change, unless I'm retired.
 13. Only the post can begin or end a hold.
 14. After an offer's first frame, no report or priority list makes my acknowledgment stale, unless the offer would now clash, waits for a silent station or isn't needed any more.
+15. If I'm silent, I'm told, and I can always end that while the node can save.
 
 ## Other rules
 - Either side's report makes a link, and so does forwarding. The post, and a station that's heard but never calls, each count as a hop.

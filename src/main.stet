@@ -18,13 +18,18 @@ import ./state { database }
 import ./talk
 import ./timer
 
-// Nothing is reported or acknowledged in a station's name, except on a connection that signed in as
-// that station. Only the post retires a station, says which come first, or begins or ends a hold.
+// Nothing is reported, acknowledged or said to be back in a station's name, except on a connection
+// that signed in as that station. Only the post retires a station, says which come first, or begins
+// or ends a hold.
 claim before Negotiation.report(_, station, _, _) inside talk.handle_connection {
   talk.sign_in returned some(station)
 }
 
 claim before Negotiation.acknowledge(_, station, _, _) inside talk.handle_connection {
+  talk.sign_in returned some(station)
+}
+
+claim before Negotiation.come_back(_, station, _) inside talk.handle_connection {
   talk.sign_in returned some(station)
 }
 

@@ -405,7 +405,7 @@ test "the post is sent news of a silence, which outlasts a power failure and a r
     power_loss()
     start([])
     reconnect([0, 1])
-    expect send(1, "REPORT send=1 to=0 hears=0") == own
+    expect send(1, "REPORT send=1 to=0 hears=0") == "{own} silent=yes"
     expect status(0) == "{summary} silent_stations=1"
     _ = send(1, "ACK 1")
     expect news(0).map(line => line.ends_with(" waiting_for=- limited_stations=1")) == [true]
@@ -986,6 +986,21 @@ test "a silent station's acknowledgment either beats a change that goes around i
   })
 }
 
+test "a station that's back either beats a change that goes around it or is served after it" {
+  with_server(() => {
+    sign_in([0, 1, 2])
+    _ = send(1, "REPORT send=1 to=0 hears=0")
+    wait(40s)
+    (back, _) = simulate(only: [], () => {
+      tasks.all(() => send(1, "BACK"), () => send(2, "REPORT send=1 to=0 hears=0"))
+    })
+
+    summary = status(0)
+    outcome = ["next", "waiting_for", "silent_stations"].map(name => field(summary, name))
+    expect outcome == if field(back, "next") == "1" { ["1", "1", ""] } else { ["2", "2", ""] }
+  })
+}
+
 test "the last acknowledgment either beats a new priority list or is refused" {
   with_server(() => {
     offer_half()
@@ -1154,6 +1169,7 @@ type Action =
   | prioritizes(Member)
   | acknowledges(Member)
   | all_acknowledge
+  | comes_back(Member)
   | retires(Member)
   | holds
   | resumes
@@ -1193,6 +1209,10 @@ fn act(action: Action, edit talks: Negotiation) {
       expect send(station, "ACK {version}") == "OK {status_text.lines(talks)[station]}"
     }
     :all_acknowledge => for station in 1..=3 { act(:acknowledges(station), edit talks) }
+    :comes_back(station) => {
+      talks.come_back(station, now)
+      expect send(station, "BACK") == "OK {status_text.lines(talks)[station]}"
+    }
     :retires(station) => {
       talks.retire(station, now)
       expect send(post, "RETIRE {station}") == "OK {status_text.lines(talks)[post]}"

@@ -74,7 +74,9 @@ pub type Negotiation {
   claim every method except [report, prioritize, retire, revise] {
     identical(@network, old @network)
   }
-  claim every method except [acknowledge, retire] { keeps_silences(old self, self, none) }
+  claim every method except [acknowledge, come_back, retire] {
+    keeps_silences(old self, self, none)
+  }
   claim every method except [hold, resume] { @is_hold_requested == old @is_hold_requested }
   claim every method except [resume] {
     if old @is_hold_requested { stays_still(old self, self) }
@@ -292,6 +294,18 @@ pub fn Negotiation.acknowledge(edit self, station: Station, version: Int, now: F
   next.acknowledged.add(station)
   if next.must_be_put_off(@running, now) { next.from = now + agreement_notice }
   @next = next.agreed_if_complete(@running, now)
+}
+
+// Ends the station's silence, and acknowledges nothing. An open offer that went around it stands.
+pub fn Negotiation.come_back(edit self, station: Station, now: FrameNumber) {
+  claim not @silence.stations.has(station)
+  claim keeps_silences(old self, self, station)
+  claim identical(self, Negotiation { ..old self, silence: @silence })
+  claim if not (old @silence).stations.has(station) { identical(self, old self) }
+
+  if not @silence.stations.has(station) { return }
+  @silence.end(station, now)
+  if @waiting_for().has(station) { @silence.owing_since[station] = now }
 }
 
 // Forgets a station that the operator says is off the air, and frees its slots without asking it.

@@ -230,7 +230,7 @@ test "the count starts again after an acknowledgment, or a moment when none is o
   expect talks.offer().waiting_for(talks.running) == Set.of([1, 2]) and talks.silent() == []
 }
 
-test "only an acknowledgment of the coming version, or retiring, ends a silence" {
+test "an acknowledgment of the coming version ends a silence, as retiring does, and a report doesn't" {
   var talks = one_silent()
   talks.acknowledge(2, talks.running_version, 20)
   expect talks.acknowledge(2, 1, 20) fails Stale {}
@@ -290,6 +290,26 @@ test "from the next frame, a station that's back doesn't wait for one that's sti
   expect talks.offer()
     == Proposal { version: 5, schedule: schedule_of([(1, [0, 1]), (2, [0])]), from: 35 }
   expect not talks.is_due(32)
+}
+
+test "a station that's back keeps its offer, and its frames are counted afresh, but only once" {
+  var talks = one_silent()
+  offer = talks.offer()
+  talks.come_back(2, 30)
+  talks.report(1, report(2, 8), 31)
+  talks.come_back(2, 34)
+  for now in 34..=38 { talks.advance(now) }
+  expect talks.offer() == offer and talks.silent() == []
+  talks.advance(39)
+  expect talks.silent() == [2]
+}
+
+test "from the next frame, one that has sent BACK doesn't wait for one that's still silent" {
+  var talks = both_silent()
+  talks.come_back(1, 30)
+  expect not talks.is_due(30)
+  talks.advance(31)
+  expect talks.offer().waiting_for(talks.running) == Set.of([1]) and talks.silent() == [2]
 }
 
 test "an offer that goes around a silent station outlasts a harmless report" {

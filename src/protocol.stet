@@ -4,6 +4,7 @@ import ./network { Demand, post, Report, Station }
 pub type Request =
   | report(Report)
   | acknowledge(version: Int)
+  | come_back
   | status
   | post_hears(Set<Station>)
   | prioritize(Set<Station>)
@@ -34,6 +35,7 @@ pub fn Request.check(self, caller: Station) {
       if caller != post { fail Refusal.forbidden }
       if station == post { fail Refusal.bad }
     }
+    :come_back => if caller == post { fail Refusal.forbidden }
     :list | :hold | :resume => if caller != post { fail Refusal.forbidden }
     :acknowledge(_) | :status => {}
   }
@@ -51,6 +53,7 @@ pub fn parse(line: [u8]) -> Request {
       hears: parse_stations(field("hears", hears)),
     })
     ["ACK", version] => :acknowledge(parse_number(version))
+    ["BACK"] => :come_back
     ["STATUS"] => :status
     ["HEARS", stations] => :post_hears(parse_stations(stations))
     ["PRIORITY", stations] => :prioritize(parse_stations(stations))
@@ -59,7 +62,7 @@ pub fn parse(line: [u8]) -> Request {
     ["HOLD"] => :hold
     ["RESUME"] => :resume
     ["REPORT" | "ACK" | "STATUS" | "HEARS" | "PRIORITY" | "LIST" | "RETIRE", ..] => fail Refusal.bad
-    ["HOLD" | "RESUME", ..] => fail Refusal.bad
+    ["BACK" | "HOLD" | "RESUME", ..] => fail Refusal.bad
     else => fail Refusal.unknown
   }
 }

@@ -19,6 +19,7 @@ test "a malformed request is refused" {
     "REPORT send=1 to=0 hears=256",
     "ACK",
     "ACK -1",
+    "BACK 1",
     "STATUS 1",
     "PRIORITY",
     "PRIORITY 256",

@@ -18,6 +18,7 @@ type Step =
   | listens(station: Member)
   | acknowledges(station: Member, does_arrive: Bool)
   | all_acknowledge  // Each hears the offer and answers, and then hears no more.
+  | comes_back(station: Member)
   | frames_pass(Frames)
   | post_hears(Peer)  // The post itself stands for nobody.
   | prioritizes(Set<Member>)
@@ -138,6 +139,17 @@ fn Hillside.play(edit self, step: Step) {
     :all_acknowledge => {
       for station in 1..=5 { @play(:listens(station)) }
       for station in 1..=5 { @play(:acknowledges(station, true)) }
+    }
+    :comes_back(station) => {
+      if @silent.swap_remove(station) {
+        @return_frame = @now
+        @frames_owed.swap_remove(station)
+      }
+
+      offer = copy @offer
+      @talks.come_back(station, @now)
+      @judge()
+      expect @offer == offer
     }
     :frames_pass(count) => for _ in 0..count { @begin_frame() }
   }
@@ -568,8 +580,14 @@ fn Hillside.pass_without(edit self, mute: Set<Member>, frames: Int) {
   }
 }
 
-// A report, and then a spell in which some stations don't answer.
-data Episode { station: Member, told: (Few, Peer, Peer), mute: Set<Member>, is_long: Bool }
+// A report, and then a spell in which some stations don't answer. After it, some send BACK.
+data Episode {
+  station: Member,
+  told: (Few, Peer, Peer),
+  mute: Set<Member>,
+  is_long: Bool,
+  back: Set<Member>,
+}
 
 type Episodes = List<Episode> where it.size <= 6
 
@@ -580,9 +598,10 @@ test "stations that stop answering keep their slots, and hold up nobody else" (
 ) {
   set_time_limit(120s)
   var hillside = working_hillside(slot_count, next_hops)
-  for Episode { station, told, mute, is_long } in episodes {
+  for Episode { station, told, mute, is_long, back } in episodes {
     hillside.play(:reports(station, told.0, told.1, told.2))
     hillside.pass_without(mute, if is_long { 10 } else { 3 })
+    for member in back { hillside.play(:comes_back(member)) }
   }
 
   hillside.come_to_rest()

@@ -48,6 +48,8 @@ pub fn lines(talks: Negotiation) -> List<Text> {
     all[station].add(" quota={packets}")
   }
 
+  for station in talks.silence.stations { all[station].add(" silent=yes") }
+
   all[post] = summary(talks, running)
   all[post].add(optional_list("priority_stations", talks.network.priority))
   all[post].add(optional_list("limited_stations", limited))

@@ -58,6 +58,6 @@ test "only the post is told of a hold, after every other field" {
   talks.hold()
   expect lines(talks)[..2] == [
     "running=0 short_stations=1 clashing_stations=- priority_stations=1 limited_stations=1 silent_stations=1 held=yes",
-    "station=1 need=1 route=ok slots=- short=1 clash=- quota=0",
+    "station=1 need=1 route=ok slots=- short=1 clash=- quota=0 silent=yes",
   ]
 }

@@ -98,11 +98,12 @@ fn greeting() -> Text {
 fn carry_out(caller: Station, line: [u8]) -> Request {
   claim if succeeds and result is not (:status | :list) { state.change returned _ }
 
-  // What's acknowledged, retired, put first, held, resumed or reported is what the line says.
+  // Whatever is done to the negotiation is what the line says.
   claim before Negotiation.acknowledge(_, _, version, _) {
     protocol.parse returned :acknowledge(version)
   }
 
+  claim before Negotiation.come_back(_, _, _) { protocol.parse returned :come_back }
   claim before Negotiation.retire(_, station, _) { protocol.parse returned :retire(station) }
   claim before Negotiation.prioritize(_, stations, _) {
     protocol.parse returned :prioritize(stations)
@@ -125,6 +126,7 @@ fn carry_out(caller: Station, line: [u8]) -> Request {
     :acknowledge(version) => state.change((talks, now) => {
       talks.acknowledge(caller, version, now) catch _ { fail Refusal.stale }
     })
+    :come_back => state.change((talks, now) => talks.come_back(caller, now))
     :prioritize(stations) => state.change((talks, now) => talks.prioritize(stations, now))
     :retire(station) => state.change((talks, now) => talks.retire(station, now))
     :hold => state.change((talks, _) => talks.hold())
