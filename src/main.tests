@@ -941,6 +941,38 @@ test "a station that's back is served after the open offer, and can become silen
   })
 }
 
+// ## Downtime
+
+// The node is down for 10 frames, while version 6 waits for stations 3 and 4.
+fn restart_on_fork() {
+  set_up_fork()
+  scenarios.kill()
+  wait(100s)
+  start([])
+  reconnect([0, 3, 4])
+}
+
+test "stations can finish a repair after the node has been down" {
+  with_frame(16, () => {
+    restart_on_fork()
+    wait(20s)
+    expect_offer(status(0), 6, waiting_for: "3,4")
+    expect field(status(0), "silent_stations") == ""
+    expect [3, 4].map(station => field(send(station, "ACK 6"), "phase")) == ["acked", "agreed"]
+  })
+}
+
+test "a station that doesn't answer is silent 8 whole frames after the node starts" {
+  with_frame(16, () => {
+    restart_on_fork()
+    _ = send(3, "ACK 6")
+    wait(70s)
+    expect field(status(0), "silent_stations") == ""
+    wait(21s)
+    expect field(status(0), "silent_stations") == "4"
+  })
+}
+
 // ## Races and faults
 
 test "stations that report at once get one offer, and agree to it at once" {
