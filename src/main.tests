@@ -1316,3 +1316,44 @@ test "whatever has happened, a silent station is told, and can end that" (action
     expect field(status(post), "silent_stations") == ""
   })
 }
+
+type Downtime = Int where 0 <= it <= 20   // In frames.
+type Unwritable = Int where 0 <= it <= 8  // For how many frames after the start the disk is full.
+
+fn listed(name: Str) -> Set<Int> {
+  Set.of(field(status(post), name).split(',').filter_map(word => word.to_int()))
+}
+
+fn pass_long_frames(count: Int) {
+  scenarios.move_clock(4m * count)
+  wait(2s)
+}
+
+test "a station becomes silent 8 whole frames after any start, and no sooner" (
+  actions: FewActions,
+  downtime: Downtime,
+  unwritable: Unwritable,
+) {
+  set_time_limit(120s)
+  with_long_frame(() => {
+    var talks = Negotiation(long_frame)
+    for action in [Action.reports(1, 1, 0), :frames_pass(1)] + actions { act(action, edit talks) }
+    silent = listed("silent_stations")
+
+    scenarios.kill()
+    scenarios.move_clock(4m * downtime)
+    if unwritable > 0 { set_disk_fault(:full) }
+    start([])
+    reconnect([0])
+    waiting = listed("waiting_for")
+    pass_long_frames(unwritable)
+    set_disk_fault(:ok)
+    wait(1m)
+    pass_long_frames(8 - unwritable)
+    expect listed("silent_stations") == silent
+
+    overdue = waiting.intersection(listed("waiting_for"))
+    pass_long_frames(1)
+    expect listed("silent_stations").has_all(silent.union(overdue))
+  })
+}
