@@ -36,7 +36,7 @@
 - A schedule is "issued" when it's offered and when it's agreed. A link that's reported later can make it clash, and it isn't taken back. Until its switch, that shows only in the `next_clash` of the stations that it changes. The repair is offered after the switch.
 - No slots are kept free for a silent station's shortfall. An offer that waits for it may give its slots to others, since that can't be agreed without it.
 - An ACK of the coming version ends a silence even if that version doesn't change the station, or is already agreed. An ACK of any other version doesn't.
-- The frames before a silence are counted by the node's clock, so they include any time that it was down or that its clock jumped. The count starts again after a moment when the station owed nothing, or if the clock is set back to before it began.
+- The frames before a silence are counted by the node's clock, so they include any time that it ran but couldn't save, or that its clock jumped. The count starts again after a moment when the station owed nothing, or if the clock is set back to before it began.
 - A schedule or an offer that an older build shared in proportion to need has quotas at once, and stands until something makes the node plan again. Repeating the same report or priority list doesn't.
 - While the schedule is held, nothing is offered, even to repair a clash, and nobody becomes silent. `RESUME` plans once for all that was reported meanwhile, so several new links may move more than two stations. The frames before a silence are counted afresh from it.
 - A hold that's waiting for an agreed switch survives a restart, and `RESUME` cancels it. Neither changes that switch.

@@ -10,6 +10,7 @@ import server/config
 import server/listener
 import server/saved_state
 import ./frame { Frame, SlotMs }
+import ./memory { Memory }
 import ./negotiation { Negotiation }
 import ./network { post }
 import ./protocol
@@ -103,7 +104,8 @@ fn main() {
   options = cli.read<Options>("negotiator")
   tokens = read_tokens()
   folder: Path = options.data?.path() else "data"
-  with saved_state.Store = database.open_in(folder, saved_state.Options {}) {
+  with saved_state.Store = database.open_in(folder, saved_state.Options {}),
+      Memory = memory.new(started_at: Clock.now()) {
     set_frame(Frame { slot_count: options.slots, slot_ms: options.slot_ms })
     state.prepare_statuses()
     database.upkeep().run(() => serve(options.listen, tokens))

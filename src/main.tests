@@ -397,7 +397,7 @@ test "the post is sent news of a silence, which outlasts a power failure and a r
     power_loss()
     start([])
     reconnect([0, 1])
-    wait(30s)
+    wait(70s)
     expect news(0) == []
     wait(20s)
     expect news(0) == ["NEWS {summary[3..]} silent_stations=1"]
@@ -1135,9 +1135,11 @@ test "whatever fails as a station becomes silent, the other is offered its slot 
     offer_to_two()
     _ = send(1, "ACK 2")
     wait(28s)
+    since = checkpoint()
     simulate(() => wait(12s))
 
     wait(2s)
+    if since.output().contains("listening on") { wait(36s) }  // A start begins the count again.
     sign_in([0])
     expect field(status(0), "silent_stations").split(',').has("2")
     expect number(status(0), "next") > 2
@@ -1266,6 +1268,7 @@ fn act(action: Action, edit talks: Negotiation) {
       power_loss()
       start([])
       reconnect([0, 1, 2, 3])
+      talks.note_start(now)
     }
   }
 }

@@ -379,6 +379,15 @@ pub fn Negotiation.resume(edit self, now: FrameNumber) {
   @revise(@network, now)
 }
 
+// Nobody could answer before the frame in which the node started, so the frames before a silence
+// are counted from there. It's harmless to repeat this.
+pub fn Negotiation.note_start(edit self, start: FrameNumber) {
+  claim identical(self, Negotiation { ..old self, silence: @silence })
+  claim identical(@silence.stations, old @silence.stations)
+
+  @silence.count_from(start)
+}
+
 // A hold only begins once no switch is on its way.
 pub fn Negotiation.is_held(self) -> Bool { @is_hold_requested and @next is none }
 

@@ -252,6 +252,17 @@ test "a clock that's set back doesn't put a silence off" {
   expect talks.silent() == [2]
 }
 
+test "a count that began after its offer starts again if the clock is set back to between them" {
+  var talks = one_silent()
+  talks.come_back(2, 500)
+  talks.note_start(each(500, 1_000))
+  offer = talks.offer()
+  for now in [100, 108] { talks.advance(now) }
+  expect talks.offer() == offer and talks.silent() == []
+  talks.advance(109)
+  expect talks.silent() == [2]
+}
+
 test "an offer that was saved with no counts stands, and they start at once" {
   var talks = two_apart()
   talks.report(2, report(2, 9), 10)

@@ -21,6 +21,11 @@ pub fn Silence.count(edit self, waiting: Set<Station>, now: FrameNumber) {
   @ended_in = none
 }
 
+// Leaves the frames before this one out of every count.
+pub fn Silence.count_from(edit self, start: FrameNumber) {
+  @owing_since = Map.of(@owing_since.entry_list(), entry => (entry.key, max(entry.value, start)))
+}
+
 pub fn Silence.add_overdue(edit self, waiting: Set<Station>, now: FrameNumber) {
   @stations.add_all(waiting.filter(station => @is_overdue(station, now)))
 }
@@ -42,6 +47,9 @@ pub fn Silence.is_due(self, waiting: Set<Station>, now: FrameNumber) -> Bool {
   // their acknowledgments stale, and a group that came back together would take a switch each.
   if @ended_in is some(frame) and frame != now and waiting.has_any(@stations) { return true }
 
-  // An offer that an older build saved has no counts, and is due until they've been started.
-  waiting.difference(@stations).any(at => @is_overdue(at, now) or not @owing_since.has(at))
+  // A count has to be started if an older build saved the offer, or the clock has been set back.
+  waiting.difference(@stations).any(at => {
+    has_begun = @owing_since.get(at) is some(since) and since <= now
+    @is_overdue(at, now) or not has_begun
+  })
 }

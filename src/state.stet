@@ -3,6 +3,7 @@ import server/rules
 import server/saved_state
 import server/store
 import ./frame { Frame, FrameNumber }
+import ./memory { Memory }
 import ./negotiation { issues_no_clash, Negotiation }
 import ./network { Station, station_count }
 import ./promises
@@ -75,8 +76,13 @@ pub fn prepare_statuses() {
 pub fn change<E: Copy + Owned>(apply: pure fn(edit Negotiation, FrameNumber) fails E uses nothing) {
   claim if succeeds { saved_state.Database.change returned _ }
 
+  // The node may start while it can't save, so its start goes with whichever change is saved first.
+  start = Memory.unsaved_start()
   database.change(rules.no_caller(), (state, tx) => {
-    now = state.negotiation.frame.number_at(tx.now)
-    apply(edit state.negotiation, now)
+    frame = state.negotiation.frame
+    if start is some(time) { state.negotiation.note_start(frame.number_at(time)) }
+    apply(edit state.negotiation, frame.number_at(tx.now))
   })
+
+  Memory.note_save()
 }
