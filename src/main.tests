@@ -973,6 +973,48 @@ test "a station that doesn't answer is silent 8 whole frames after the node star
   })
 }
 
+// ## A switch that can't be saved
+
+// In version 3, priority station 3 is to get three of the four slots. Returns when that begins.
+fn agree_to_priority() -> Moment {
+  set_up(["send=1 to=0 hears=0", "send=1 to=1 hears=1"])
+  _ = send(0, "PRIORITY 3")
+  _ = send(3, "REPORT send=3 to=0 hears=0")
+  _ = send(1, "ACK 3")
+  from = number(send(3, "ACK 3"), "from")
+  for station in 0..=3 { _ = news(station) }
+  Moment.from_ms(from * 10_000)
+}
+
+const switched_lines: List<(Int, Text)> = [
+  (0, "running=3 short_stations=1 clashing_stations=- priority_stations=3 limited_stations=1"),
+  (1, "station=1 need=2 route=ok slots=2 short=1 clash=- quota=0"),
+  (3, "station=3 need=3 route=ok slots=0,1,3 short=0 clash=-"),
+]
+
+fn expect_switched() {
+  for (station, line) in switched_lines { expect status(station) == "OK {line}" }
+}
+
+test "quotas follow a switch while the disk takes no writes" {
+  with_frame(4, () => {
+    switch = agree_to_priority()
+    set_disk_fault(:full)
+    wait(switch - Clock.now() + 10ms)
+    for (station, line) in switched_lines { expect news(station) == ["NEWS {line}"] }
+    expect send(4, "REPORT send=1 to=0 hears=0") == "ERR down"
+    expect_switched()
+
+    set_disk_fault(:ok)
+    wait(1m)
+    for (station, _) in switched_lines { expect news(station) == [] }
+    expect_switched()
+    start([])
+    reconnect([0, 1, 3])
+    expect_switched()
+  })
+}
+
 // ## Races and faults
 
 test "stations that report at once get one offer, and agree to it at once" {
