@@ -1402,3 +1402,41 @@ test "a station becomes silent 8 whole frames after any start, and no sooner" (
     expect listed("silent_stations").has_all(silent.union(overdue))
   })
 }
+
+type Trouble = full | slow | full_from_start
+
+test "whatever ails the disk, every status shows an agreed switch once its frame has begun" (
+  actions: FewActions,
+  trouble: Trouble,
+) {
+  set_time_limit(120s)
+  with_long_frame(() => {
+    var talks = Negotiation(long_frame)
+    for action in [Action.reports(1, 2, 0)] + actions + [:all_acknowledge] {
+      act(action, edit talks)
+    }
+
+    next = copy talks.next else return
+    set_disk_fault(if trouble is :slow { :slow(1m) } else { :full })
+    if trouble is :full_from_start {
+      start([])
+      reconnect([0, 1, 2, 3])
+    }
+
+    pass_long_frames(next.from - long_frame.number_at(Clock.now()))
+    talks.advance(next.from)
+
+    // These are the lines of a node that could save, apart from any new offer.
+    for station in 0..=3 {
+      words = status_text.lines(talks)[station].words().filter(word => {
+        not ["next", "phase", "from", "waiting_for"].any(name => word.starts_with(name))
+      })
+
+      expect status(station) == "OK {words.join(" ")}"
+    }
+
+    set_disk_fault(:ok)
+    wait(2m)
+    expect_same_statuses(talks)
+  })
+}
