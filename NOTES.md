@@ -19,6 +19,7 @@
 13. Only the post can begin or end a hold.
 14. After an offer's first frame, no report or priority list makes my acknowledgment stale, unless the offer would now clash, waits for a silent station or isn't needed any more.
 15. If I'm silent, I'm told, and I can always end that while the node can save.
+16. Once a switch is made, my quota is for the slots that I then use, whether or not the node can save.
 
 ## Other rules
 - Either side's report makes a link, and so does forwarding. The post, and a station that's heard but never calls, each count as a hop.
@@ -30,6 +31,7 @@
 - If small changes leave a shortfall, and planning from nothing leaves none, the larger change is offered. A plan around silent stations starts from just their slots, and their own shortfalls only rule it out if their routes are `ok`.
 - An offer is for 4 frames ahead, and never expires. If the last acknowledgment is late, the switch is 2 frames after it.
 - An offer can't be put off while the node can't save. A radio that has acknowledged it then stays off the slots that it's giving up, and its status doesn't count them as short. Nor does a station become silent until the node can save that.
+- A switch is shown as soon as its save has succeeded or failed, and otherwise after 250 ms, or half a frame if that's shorter. Until it's saved, a status with no `next` doesn't mean that the schedule has come to rest.
 - Where rule 14 doesn't protect an open offer, a report or `PRIORITY` replaces it only if it now clashes, no longer suits the needs or shares the frame as above, or waits for a station that needn't change. `RETIRE` and a new silence do so in any frame, and take in the reports that were waiting. Everyone then has to acknowledge the new version.
 - An offer that rule 14 protects is only withdrawn if nothing at all needs changing. So a station may have to acknowledge a change that it no longer wants, which is undone after the switch.
 - While the running schedule has a clash, neither `PRIORITY` nor a report that changes only `send` replaces the open offer, even in its first frame. Their slots are offered after the switch, or sooner if something else makes the node plan again.
@@ -42,5 +44,5 @@
 - A hold that's waiting for an agreed switch survives a restart, and `RESUME` cancels it. Neither changes that switch.
 - A hold alone doesn't fix the frame, and it's kept if `--slots` or `--slot-ms` changes.
 - A report never expires, and a retired station joins again by reporting.
-- If the node's clock is set back, a switch that has happened stays, an agreed one waits for its frame, and an open offer is made again for a nearer frame.
+- If the node's clock is set back, a switch that has happened stays (one that isn't saved yet, only until a restart), an agreed one waits for its frame, and an open offer is made again for a nearer frame.
 - A caller has 30 seconds to say HELLO, and may then stay silent for as long as it likes.

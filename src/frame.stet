@@ -14,6 +14,8 @@ pub fn Frame.number_at(self, time: Moment) -> FrameNumber {
   time.ms().floor_div(@slot_count * @slot_ms)
 }
 
+pub fn Frame.length(self) -> Duration { Duration.from_ms(@slot_count * @slot_ms) }
+
 // How long it is until the next frame begins.
 pub fn Frame.time_left(self, time: Moment) -> Duration {
   length = @slot_count * @slot_ms

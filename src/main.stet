@@ -92,7 +92,7 @@ fn serve(address: net.Address, tokens: config.Tokens) {
     port => Console.line("listening on {address.line_with_port(port)}"),
     connection => talk.handle_connection(edit connection, tokens),
     talk.send_goodbye,
-    background: timer.run,
+    background: () => _ = tasks.all(timer.run, state.announce_saves),
   )
   if not has_listened { tasks.quit(1) }
 }

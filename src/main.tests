@@ -1003,6 +1003,7 @@ test "quotas follow a switch while the disk takes no writes" {
     wait(switch - Clock.now() + 10ms)
     for (station, line) in switched_lines { expect news(station) == ["NEWS {line}"] }
     expect send(4, "REPORT send=1 to=0 hears=0") == "ERR down"
+    expect send(1, "ACK 2") == "ERR stale"
     expect_switched()
 
     set_disk_fault(:ok)
@@ -1012,6 +1013,42 @@ test "quotas follow a switch while the disk takes no writes" {
     start([])
     reconnect([0, 1, 3])
     expect_switched()
+  })
+}
+
+test "a switch that can't be saved stays made when the clock is set back" {
+  with_frame(4, () => {
+    switch = agree_to_priority()
+    set_disk_fault(:full)
+    wait(switch - Clock.now() + 1s)
+    scenarios.move_clock(-1h)
+    wait(5s)
+    expect_switched()
+
+    set_disk_fault(:ok)
+    wait(1m)
+    expect send(0, "HOLD") == "OK {switched_lines[0].1} held=yes"
+  })
+}
+
+test "a switch is shown when its save is slow, and isn't shown early" {
+  with_frame(4, () => {
+    switch = agree_to_priority()
+    set_disk_fault(:slow(30s))
+    wait(switch - Clock.now() - 500ms)
+    expect field(status(3), "slots") == "-"
+    wait(1s)
+    for (station, line) in switched_lines { expect news(station) == ["NEWS {line}"] }
+  })
+}
+
+test "a switch that's saved in time is one piece of news, with the offer that follows it" {
+  with_server(() => {
+    offer_to_two()
+    for station in [1, 2] { _ = send(station, "ACK 2") }
+    _ = send(1, "REPORT send=2 to=8 hears=8")
+    wait(20s)
+    expect news(1).map(line => (field(line, "slots"), field(line, "next"))) == [("0", "3")]
   })
 }
 

@@ -391,6 +391,13 @@ pub fn Negotiation.note_start(edit self, start: FrameNumber) {
 // A hold only begins once no switch is on its way.
 pub fn Negotiation.is_held(self) -> Bool { @is_hold_requested and @next is none }
 
+// Returns how things stand once the agreed switch is made, before anything new is offered.
+pub fn Negotiation.after_switch(self) -> Negotiation? {
+  next = try @next
+  if not next.is_agreed { return none }
+  Negotiation { ..self, running: next.schedule, running_version: next.version, next: none }
+}
+
 // Whether `advance` has anything to do. An offer can only be too far ahead if the clock has been
 // set back.
 pub fn Negotiation.is_due(self, now: FrameNumber) -> Bool {

@@ -4,6 +4,7 @@ import net
 import server/auth_throttle
 import server/config
 import server/listener
+import ./memory { Memory }
 import ./negotiation { Negotiation }
 import ./network { post, Report, Station }
 import ./protocol { Refusal, Request }
@@ -53,16 +54,16 @@ fn read_request(
   edit told: Text,
 ) -> List<u8> {
   loop {
-    status = database.state().status(caller)
+    status = state.status_of(caller)
     if status != told { connection.send("NEWS {status}\n") }
     told = status
 
-    news = database.watch(state => state.status(caller) != status) catch _ {
-      fail listener.EndReason.aborted
-    }
-
     connection.mark_idle()
-    return connection.read_line_or(max_line_size, news.key, () => news.is_due()) else continue
+    return connection.read_line_or(
+      max_line_size,
+      memory.news,
+      () => state.status_of(caller) != status,
+    ) else continue
   }
 }
 
@@ -123,6 +124,8 @@ fn carry_out(caller: Station, line: [u8]) -> Request {
     :post_hears(hears) => state.change((talks, now) => {
       talks.report(post, Report { demand: 0, next_hop: post, hears }, now)
     })
+    :acknowledge(version) if Memory.late_switch() is some(running) and version < running =>
+      fail Refusal.stale
     :acknowledge(version) => state.change((talks, now) => {
       talks.acknowledge(caller, version, now) catch _ { fail Refusal.stale }
     })
@@ -139,15 +142,14 @@ fn carry_out(caller: Station, line: [u8]) -> Request {
 
 // Returns the reply, which ends with the caller's status.
 fn reply_to(request: Request, caller: Station, edit told: Text) -> Text {
-  saved = database.state()
   var reply = ""
   if request is :list {
-    for station in saved.negotiation.network.known_stations() {
-      reply.add("ROW {saved.status(station)}\n")
+    for station in database.state().negotiation.network.known_stations() {
+      reply.add("ROW {state.status_of(station)}\n")
     }
   }
 
-  told = saved.status(caller)
+  told = state.status_of(caller)
   reply + "OK {told}\n"
 }
 
