@@ -973,6 +973,23 @@ test "a station that doesn't answer is silent 8 whole frames after the node star
   })
 }
 
+test "a node that can't save its start still answers a request that changes nothing" {
+  with_frame(16, () => {
+    set_up_fork()
+    scenarios.kill()
+    wait(100s)
+    set_disk_fault(:full)
+    start([])
+    reconnect([0, 3])
+    expect field(send(3, "BACK"), "next") == "6"
+    expect send(3, "ACK 6") == "ERR down"
+
+    set_disk_fault(:ok)
+    wait(1m)
+    expect_offer(status(0), 6, waiting_for: "3,4")
+  })
+}
+
 // ## A switch that can't be saved
 
 // In version 3, priority station 3 is to get three of the four slots. Returns when that begins.

@@ -117,13 +117,17 @@ pub fn prepare_statuses() {
 pub fn change<E: Copy + Owned>(apply: pure fn(edit Negotiation, FrameNumber) fails E uses nothing) {
   claim if succeeds { saved_state.Database.change returned _ }
 
-  // The node may start while it can't save, so its start goes with whichever change is saved first.
+  // The node may start while it can't save, so its start waits for a change that has to be saved.
   start = Memory.unsaved_start()
-  database.change(rules.no_caller(), (state, tx) => {
-    frame = state.negotiation.frame
-    if start is some(time) { state.negotiation.note_start(frame.number_at(time)) }
-    apply(edit state.negotiation, frame.number_at(tx.now))
+  has_changed = database.change(rules.no_caller(), (state, tx) => {
+    var talks = copy state.negotiation
+    if start is some(time) { talks.note_start(talks.frame.number_at(time)) }
+    before = copy talks
+    apply(edit talks, talks.frame.number_at(tx.now))
+    if talks == before { return false }
+    state.negotiation = talks
+    true
   })
 
-  Memory.note_save()
+  if has_changed { Memory.note_save() }
 }
