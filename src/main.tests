@@ -238,6 +238,28 @@ test "the frame can be changed until a station has reported" {
   })
 }
 
+test "what the post hears doesn't fix the frame, and is kept in a new one" {
+  with_frame(16, () => {
+    _ = send(0, "HEARS 1,2")
+    send_sigterm()
+    start(["--listen", "127.0.0.1:8090", "--slots", "32", "--slot-ms", "625"])
+    for station in [1, 2] {
+      scenarios.close("station-{station}")
+      expect send(station, "HELLO {token(station)}").contains(" frame_slots=32 ")
+    }
+
+    _ = send(1, "REPORT send=1 to=3 hears=3")
+    _ = send(2, "REPORT send=1 to=4 hears=4")
+    pass_frames(12, answering: [1, 2])
+    expect slots_of([1, 2]) == ["0", "1"]
+
+    send_sigterm()
+    since = checkpoint()
+    start(["--listen", "127.0.0.1:8090", "--slots", "16", "--slot-ms", "625"])
+    expect since.exit_codes() == [2]
+  })
+}
+
 test "a station reports, and a bad report leaves its connection open" {
   with_server(() => {
     sign_in([0, 1])
