@@ -1516,3 +1516,23 @@ test "whatever ails the disk, every status shows an agreed switch once its frame
     expect_same_statuses(talks)
   })
 }
+
+test "only a station's report or an offer fixes the frame" (actions: FewActions) {
+  set_time_limit(120s)
+  with_long_frame(() => {
+    var talks = Negotiation(long_frame), has_offered = false
+    for action in actions {
+      act(action, edit talks)
+      if field(status(post), "next") != "" { has_offered = true }
+    }
+
+    has_report = send(post, "LIST").contains("ROW")
+    send_sigterm()
+    since = checkpoint()
+    start(["--listen", "127.0.0.1:8090", "--slots", "5", "--slot-ms", "60000"])
+    expect since.exit_codes() == if has_report or has_offered { [2] } else { [] }
+    if has_report or has_offered { return }
+    reconnect([0])
+    expect_same_statuses(talks)
+  })
+}
