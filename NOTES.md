@@ -42,7 +42,7 @@
 - A schedule or an offer that an older build shared in proportion to need has quotas at once, and stands until something makes the node plan again. Repeating the same report or priority list doesn't.
 - While the schedule is held, nothing is offered, even to repair a clash, and nobody becomes silent. `RESUME` plans once for all that was reported meanwhile, so several new links may move more than two stations. The frames before a silence are counted afresh from it.
 - A hold that's waiting for an agreed switch survives a restart, and `RESUME` cancels it. Neither changes that switch.
-- A hold alone doesn't fix the frame, and it's kept if `--slots` or `--slot-ms` changes.
+- A hold, the priority list and whom the post hears don't fix the frame, and they're kept if `--slots` or `--slot-ms` changes.
 - A report never expires, and a retired station joins again by reporting.
 - If the node's clock is set back, a switch that has happened stays (one that isn't saved yet, only until a restart), an agreed one waits for its frame, and an open offer is made again for a nearer frame.
 - A caller has 30 seconds to say HELLO, and may then stay silent for as long as it likes.

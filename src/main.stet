@@ -66,21 +66,20 @@ fn read_tokens() -> config.Tokens {
   tokens
 }
 
-// The radios' slots and frame numbers would mean something else in another frame, so the first
-// report fixes it.
+// The radios' slots and frame numbers would mean something else in another frame, so a station's
+// report or an offer fixes it.
 fn set_frame(frame: Frame) {
   saved = database.state().negotiation.frame
   if saved == frame { return }
   state.change((talks, _) => {
-    (priority, is_hold_requested) = (talks.network.priority, talks.is_hold_requested)
-    if talks != Negotiation(saved, priority, is_hold_requested) {
+    if talks != talks.afresh(saved) {
       fail config.exit_error(
         2,
         "this data is for --slots {saved.slot_count} --slot-ms {saved.slot_ms}",
       )
     }
 
-    talks = Negotiation(frame, priority, is_hold_requested)
+    talks = talks.afresh(frame)
   })
 }
 

@@ -4,7 +4,7 @@
 // final. Nothing is offered during a hold.
 import server/store
 import ./frame { Frame, FrameNumber }
-import ./network { Network, Report, Station, station_count }
+import ./network { Network, post, Report, Station, station_count }
 import ./planner
 import ./schedule {
   fits_frame, is_clash_free, is_clash_free_among, same_links_same_clashes, Schedule,
@@ -199,12 +199,13 @@ spec fn Negotiation.keeps_radios_on_air(self, now: FrameNumber) -> Bool {
   }
 }
 
-pub fn Negotiation.new(
-  frame: Frame,
-  priority: Set<Station> = Set(),
-  is_hold_requested: Bool = false,
-) -> Negotiation {
-  Negotiation { frame, network: Network { priority }, is_hold_requested }
+pub fn Negotiation.new(frame: Frame) -> Negotiation { Negotiation { frame } }
+
+// Returns a new negotiation that has only what the post has said, which holds in any frame.
+pub fn Negotiation.afresh(self, frame: Frame) -> Negotiation {
+  var network = Network { priority: copy @network.priority }
+  if @network.reports.get(post) is some(heard) { network.reports[post] = heard }
+  Negotiation { frame, network, is_hold_requested: @is_hold_requested }
 }
 
 // The version that was acknowledged isn't the running one, or the one that's on its way.

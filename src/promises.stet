@@ -2,11 +2,14 @@
 // compare the state before with the state after. They call none of the negotiation's helpers, or a
 // slip in one of those would be in its rule too.
 import ./negotiation { Negotiation }
-import ./network { Station, station_count }
+import ./network { post, Station, station_count }
 import ./schedule { Schedule }
 
 pub fn keeps_frame(before: Negotiation, after: Negotiation) -> Bool {
-  after.frame == before.frame or (before.last_version == 0 and before.network.reports.is_empty())
+  after.frame == before.frame
+    or (before.last_version == 0 and every station in 0..station_count {
+      station == post or not before.network.reports.has(station)
+    })
 }
 
 pub fn keeps_slots(before: Negotiation, after: Negotiation, time: Moment) -> Bool {

@@ -59,6 +59,7 @@ test "each step of a fair negotiation is allowed" {
 test "only a frame that isn't in use can be changed" {
   other = state_after([], Frame { slot_count: 8 })
   expect refusal(State {}, other, 0) is none
+  expect refusal(state_after([(:reports(0, 0), 0)]), other, 0) is none
 
   history: History = each([(:reports(1, 0), 0)], [(:reports(1, 1), 0), (:retires(1), 0)])
   expect refusal(state_after(history), other, 0) is some(reason) and reason.contains("a frame")
