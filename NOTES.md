@@ -1,7 +1,7 @@
 # Notes
 
 ## Open questions about the spec
-- **What should `HOLD` do once the coming schedule is agreed?** The ticket says that it drops the coming schedule, but rule 3 says that an agreed switch is never called off. A radio that missed the news would switch anyway, into slots that others still use. So `HOLD` drops only an open offer. An agreed switch goes ahead, and the hold begins with it. Until then the post's status has no `held`, which keeps rule 12 true. Should it show that a hold is on its way, or should `HOLD` be refused then?
+- **Should time in which the node runs but can't save count toward a silence?** It does, since only a start, `RESUME` and `BACK` are said to begin the count again. Every `ACK` gets `ERR down` meanwhile, so after 8 such frames the stations that are waited for become silent as soon as the node can save. They're told, and can send `BACK`.
 
 ## Rules that must always hold
 1. I'm never offered a slot that's outside the frame, or that a station within two reported hops of me would also have, and no schedule is agreed that has such a pair.
