@@ -57,7 +57,8 @@ fn acknowledge(port: net.Port, summary: Str) {
 // Has each offer acknowledged, and returns the stations' rows once there are no more.
 fn come_to_rest(port: net.Port) -> List<Text> {
   for _ in 0..1_000 {
-    summary = ask(port, 0, "STATUS")[0]
+    // This changes nothing, but unlike STATUS it waits for a slow switch and the offer after it.
+    summary = ask(port, 0, "RESUME")[0]
     if numbers(summary, "next").is_empty() {
       var lines = ask(port, 0, "LIST")
       _ = lines.pop()
@@ -111,6 +112,14 @@ fn main() {
   held = ask(port, 0, "STATUS")[0]
   if held.contains("next=") or not held.ends_with(" held=yes") { panic("a hold shows {held}") }
   if not ask(port, 0, "RESUME")[0].contains(" phase=offered ") { panic("RESUME made no offer") }
+
+  // Nobody answers that offer for over 9 frames, and then all come back at once.
+  _ = tasks.sleep(10s)
+  _ = ask(port, 0, "RESUME")
+  silent = ask(port, 0, "LIST").count(row => row.ends_with(" silent=yes"))
+  if silent != 255 { panic("{silent} stations are told that they're silent") }
+  replies = tasks.map(stations, station => ask(port, station, "BACK")[0])
+  if replies.any(reply => reply.contains("silent")) { panic("BACK left a station silent") }
   check(come_to_rest(port), used: 765, short: 0)
 
   if exec.stop(server, :term, 10s) is not :exited(0) { panic("the server didn't stop cleanly") }
