@@ -119,15 +119,21 @@ pub fn change<E: Copy + Owned>(apply: pure fn(edit Negotiation, FrameNumber) fai
 
   // The node may start while it can't save, so its start waits for a change that has to be saved.
   start = Memory.unsaved_start()
-  has_changed = database.change(rules.no_caller(), (state, tx) => {
+  has_saved_start = database.change(rules.no_caller(), (state, tx) => {
+    frame = state.negotiation.frame
+    time = start else {
+      apply(edit state.negotiation, frame.number_at(tx.now))
+      return false
+    }
+
     var talks = copy state.negotiation
-    if start is some(time) { talks.note_start(talks.frame.number_at(time)) }
-    before = copy talks
-    apply(edit talks, talks.frame.number_at(tx.now))
-    if talks == before { return false }
+    talks.note_start(frame.number_at(time))
+    started = copy talks
+    apply(edit talks, frame.number_at(tx.now))
+    if talks == started { return false }
     state.negotiation = talks
     true
   })
 
-  if has_changed { Memory.note_save() }
+  if has_saved_start { Memory.note_save() }
 }
