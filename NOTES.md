@@ -31,7 +31,7 @@
 - If small changes leave a shortfall, and planning from nothing leaves none, the larger change is offered. A plan around silent stations starts from just their slots, and their own shortfalls only rule it out if their routes are `ok`.
 - An offer is for 4 frames ahead, and never expires. If the last acknowledgment is late, the switch is 2 frames after it.
 - An offer can't be put off while the node can't save. A radio that has acknowledged it then stays off the slots that it's giving up, and its status doesn't count them as short. Nor does a station become silent until the node can save that.
-- A switch is shown as soon as its save has succeeded or failed, and otherwise after 250 ms, or half a frame if that's shorter. Until it's saved, a status with no `next` doesn't mean that the schedule has come to rest.
+- A switch is shown as soon as its save has succeeded or failed, and otherwise after 250 ms, or half a frame if that's shorter. Until it's saved, a status with no `next` doesn't mean that the schedule has come to rest, and an `ACK` of its version still counts as one of the coming version.
 - Where rule 14 doesn't protect an open offer, a report or `PRIORITY` replaces it only if it now clashes, no longer suits the needs or shares the frame as above, or waits for a station that needn't change. `RETIRE` and a new silence do so in any frame, and take in the reports that were waiting. Everyone then has to acknowledge the new version.
 - An offer that rule 14 protects is only withdrawn if nothing at all needs changing. So a station may have to acknowledge a change that it no longer wants, which is undone after the switch.
 - While the running schedule has a clash, neither `PRIORITY` nor a report that changes only `send` replaces the open offer, even in its first frame. Their slots are offered after the switch, or sooner if something else makes the node plan again.
