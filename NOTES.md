@@ -1,8 +1,5 @@
 # Notes
 
-## Open questions about the spec
-- **Should time in which the node runs but can't save count toward a silence?** It does, since only a start, `RESUME` and `BACK` are said to begin the count again. Every `ACK` gets `ERR down` meanwhile, so after 8 such frames the stations that are waited for become silent as soon as the node can save. They're told, and can send `BACK`.
-
 ## Rules that must always hold
 1. I'm never offered a slot that's outside the frame, or that a station within two reported hops of me would also have, and no schedule is agreed that has such a pair.
 2. My slots never change until I've acknowledged that very schedule, and so has every other station that it changes. `RETIRE` is the one exception.
