@@ -4,6 +4,7 @@ import server/scenarios {
   checkpoint, power_loss, send_sigterm, set_disk_fault, start, wait, write_bytes,
 }
 import ./examples { report }
+import ./fields { field, number, numbers }
 import ./status as status_text
 
 with scenarios
@@ -52,15 +53,6 @@ fn reconnect(stations: [Int]) {
 }
 
 fn status(station: Int) -> Text { send(station, "STATUS") }
-
-// Returns the value of `name=value` in a line, or "" if there's none.
-fn field(line: Str, name: Str) -> Text {
-  line.words().filter_map(word => word.strip_prefix("{name}=")).first() else ""
-}
-
-fn number(line: Str, name: Str) -> Int {
-  field(line, name).to_int() else panic("no {name} in {line}")
-}
 
 // Stations 1 and 2 are far apart, and each has been offered slot 0 in version 2.
 fn offer_to_two() {
@@ -572,7 +564,7 @@ test "quotas follow a report and the priority list at once, with no acknowledgme
 }
 
 fn slot_counts(stations: [Int]) -> List<Int> {
-  slots_of(stations).map(slots => slots.split(',').filter_map(slot => slot.to_int()).size)
+  stations.map(station => numbers(status(station), "slots").size)
 }
 
 // Has everyone acknowledge one offer, and expects no other after its switch.
@@ -952,7 +944,7 @@ test "a station that's back is served after the open offer, and can become silen
     from = number(send(2, "ACK 5"), "from")
     wait(Moment.from_ms(from * 10_000) - Clock.now() + 1s)
     expect_offer(status(0), 6, waiting_for: "1")
-    expect field(status(1), "next_slots").split(',').count() == 5
+    expect numbers(status(1), "next_slots").size == 5
 
     wait(40s)
     expect field(send(1, "BACK"), "phase") == "offered"
@@ -1259,7 +1251,7 @@ test "whatever fails as a station becomes silent, the other is offered its slot 
     wait(2s)
     if since.output().contains("listening on") { wait(36s) }  // A start begins the count again.
     sign_in([0])
-    expect field(status(0), "silent_stations").split(',').has("2")
+    expect numbers(status(0), "silent_stations").has(2)
     expect number(status(0), "next") > 2
   })
 }
@@ -1429,7 +1421,7 @@ test "whatever has happened, a silent station is told, and can end that" (action
     for action in silencing + actions { act(action, edit talks) }
 
     for station in 1..=3 {
-      is_listed = field(status(post), "silent_stations").split(',').has("{station}")
+      is_listed = numbers(status(post), "silent_stations").has(station)
       expect status(station).ends_with(" silent=yes") == is_listed
       expect send(station, "BACK").starts_with("OK ") and field(status(station), "silent") == ""
     }
@@ -1441,9 +1433,7 @@ test "whatever has happened, a silent station is told, and can end that" (action
 type Downtime = Int where 0 <= it <= 20   // In frames.
 type Unwritable = Int where 0 <= it <= 8  // For how many frames after the start the disk is full.
 
-fn listed(name: Str) -> Set<Int> {
-  Set.of(field(status(post), name).split(',').filter_map(word => word.to_int()))
-}
+fn listed(name: Str) -> Set<Int> { Set.of(numbers(status(post), name)) }
 
 fn pass_long_frames(count: Int) {
   scenarios.move_clock(4m * count)

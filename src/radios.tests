@@ -1,6 +1,7 @@
 // Plays radios that know only the status lines that reach them, and follow README.md's rules for
 // when to transmit. The lines are judged by a plain model that's written from the spec.
 import ./examples { report }
+import ./fields { field, numbers }
 import ./frame { Frame }
 import ./negotiation { Negotiation, Stale }
 import ./status
@@ -25,14 +26,6 @@ type Step =
   | retires(station: Member)
 
 type Steps = List<Step> where it.size <= 64
-
-fn field(line: Str, name: Str) -> Text {
-  line.words().filter_map(word => word.strip_prefix("{name}=")).first() else ""
-}
-
-fn numbers(line: Str, name: Str) -> List<Int> {
-  field(line, name).split(',').filter_map(word => word.to_int())
-}
 
 data Radio { line: Text = "", promised: Int? = none }
 
