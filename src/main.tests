@@ -5,54 +5,15 @@ import server/scenarios {
 }
 import ./examples { report }
 import ./fields { field, number, numbers }
+import ./scenes/node {
+  arguments, come_to_rest, exchange, expect_offer, frames, long_frame, long_frames, news,
+  next_frame, pass_frames, pass_long_frames, quotas_of, reconnect, send, short_frame, short_frames,
+  sign_in, slot_counts, slots_of, start_with, status, switch_time, token, usual_frame, with_frame,
+  with_long_frame, with_server,
+}
 import ./status as status_text
 
 with scenarios
-
-fn token(station: Int) -> Text { "secret-of-station-{station}" }
-
-// A frame has 4 slots, and lasts 4 seconds.
-fn with_server(scenario: fn()) {
-  tokens = List.filled_by(6, station => "{station}:{token(station)}").join(",")
-  scenarios.run(
-    main,
-    settings: [
-      "--listen",
-      "127.0.0.1:8090",
-      "--slots",
-      "4",
-      "--slot-ms",
-      "1000",
-      "TOKENS={tokens}",
-    ],
-    scenario,
-  )
-}
-
-// Sends text on the station's connection, which stays open, and returns the lines that arrive.
-fn exchange(station: Int, text: Str) -> List<Text> {
-  write_bytes("station-{station}", text, 1s).bytes().utf8_lossy().lines().map(line => "{line}")
-}
-
-// Returns the reply, without any news that came too. It's empty if there wasn't one.
-fn send(station: Int, request: Str) -> Text {
-  exchange(station, "{request}\n").filter(line => not line.starts_with("NEWS ")).join("\n")
-}
-
-fn news(station: Int) -> List<Text> { exchange(station, "") }
-
-fn sign_in(stations: [Int]) {
-  for station in stations {
-    expect send(station, "HELLO {token(station)}").starts_with("OK frame=")
-  }
-}
-
-fn reconnect(stations: [Int]) {
-  for station in stations { scenarios.close("station-{station}") }
-  sign_in(stations)
-}
-
-fn status(station: Int) -> Text { send(station, "STATUS") }
 
 // Stations 1 and 2 are far apart, and each has been offered slot 0 in version 2.
 fn offer_to_two() {
@@ -64,7 +25,7 @@ fn offer_to_two() {
 fn start_two() {
   offer_to_two()
   for station in [1, 2] { _ = send(station, "ACK 2") }
-  wait(20s)
+  wait(short_frames(5))
 }
 
 // In version 2, station 1 is to give half of the frame to station 2. That can't be done without 2,
@@ -73,7 +34,7 @@ fn offer_half() {
   sign_in([1, 2])
   _ = send(1, "REPORT send=4 to=0 hears=0")
   _ = send(1, "ACK 1")
-  wait(20s)
+  wait(short_frames(5))
   _ = send(2, "REPORT send=4 to=0 hears=0")
 }
 
@@ -82,12 +43,12 @@ test "a schedule starts at its frame, once both stations have acknowledged it" {
     offer_to_two()
     expect send(1, "ACK 1") == "ERR stale"
     expect field(send(1, "ACK 2"), "phase") == "acked"
-    wait(24s)  // This passes the offer's frame, but station 2 isn't silent yet.
+    wait(short_frames(6))  // This passes the offer's frame, but station 2 isn't silent yet.
     expect field(status(1), "slots") == "-"
 
     agreed = send(2, "ACK 2")
     expect field(agreed, "phase") == "agreed"
-    wait(Moment.from_ms(number(agreed, "from") * 4_000) - Clock.now() - 500ms)
+    wait(switch_time(agreed, short_frames(1)) - Clock.now() - 500ms)
     expect field(status(1), "slots") == "-"
     wait(500ms)
     expect status(1) == "OK station=1 need=1 route=broken slots=0 short=0 clash=- quota=0"
@@ -104,7 +65,7 @@ test "a station that has acknowledged keeps its slots for as long as another sta
       expect field(latest, "next") == "2" and field(latest, "phase") == "acked"
 
       // From that frame on, the radio would have to stay off slots 0 and 1.
-      expect Clock.now() < Moment.from_ms(number(latest, "from") * 4_000)
+      expect Clock.now() < switch_time(latest, short_frames(1))
       wait(1s)
       if news(1).last() is some(line) { latest = line }
     }
@@ -117,7 +78,7 @@ test "a new link's clash is repaired by moving one station" {
     expect send(1, "REPORT send=1 to=8 hears=8,9")
       == "OK station=1 need=1 route=broken slots=0 short=0 clash=0 quota=0"
     expect field(send(2, "ACK 3"), "next_slots") == "1"
-    wait(20s)
+    wait(short_frames(5))
     expect status(1) == "OK station=1 need=1 route=broken slots=0 short=0 clash=- quota=0"
     expect status(2) == "OK station=2 need=1 route=broken slots=1 short=0 clash=- quota=0"
   })
@@ -193,7 +154,7 @@ test "the post replaces the priority list, which survives a power failure and a 
     }
 
     power_loss()
-    start(["--listen", "127.0.0.1:8090", "--slots", each("4", "6"), "--slot-ms", "1000"])
+    start_with(Frame { ..short_frame, slot_count: each(4, 6) })
     reconnect([0])
     expect send(0, "RETIRE 3") == "{idle} priority_stations=1,9"
     expect send(0, "PRIORITY -") == idle
@@ -219,12 +180,12 @@ test "an acknowledgment and an agreement each survive a power failure" {
 
 test "the frame can be changed until a station has reported" {
   with_server(() => {
-    start(["--listen", "127.0.0.1:8090", "--slots", "6"])
+    start(arguments(6))
     expect send(1, "HELLO {token(1)}").contains(" frame_slots=6 slot_ms=250")
     _ = send(1, "REPORT send=1 to=0 hears=0")
     send_sigterm()
     since = checkpoint()
-    start(["--listen", "127.0.0.1:8090", "--slots", "5"])
+    start(arguments(5))
     expect since.was_logged("this data is for --slots 6 --slot-ms 250")
     expect since.exit_codes() == [2]
   })
@@ -234,7 +195,7 @@ test "what the post hears doesn't fix the frame, and is kept in a new one" {
   with_frame(16, () => {
     _ = send(0, "HEARS 1,2")
     send_sigterm()
-    start(["--listen", "127.0.0.1:8090", "--slots", "32", "--slot-ms", "625"])
+    start_with(Frame { ..usual_frame(16), slot_count: 32 })
     for station in [1, 2] {
       scenarios.close("station-{station}")
       expect send(station, "HELLO {token(station)}").contains(" frame_slots=32 ")
@@ -247,7 +208,7 @@ test "what the post hears doesn't fix the frame, and is kept in a new one" {
 
     send_sigterm()
     since = checkpoint()
-    start(["--listen", "127.0.0.1:8090", "--slots", "16", "--slot-ms", "625"])
+    start_with(usual_frame(16))
     expect since.exit_codes() == [2]
   })
 }
@@ -284,7 +245,7 @@ test "a station can't acknowledge for another, or become another by a second HEL
     sign_in([0])
     for station in [0, 1, 1] { _ = send(station, "ACK 2") }
     expect send(1, "HELLO {token(2)}\nACK 2") == "ERR unknown"
-    wait(24s)
+    wait(short_frames(6))
     expect field(status(0), "waiting_for") == "2" and field(status(0), "running") == "0"
     wait(1m)
     expect field(status(0), "silent_stations") == "1,2" and field(status(0), "running") == "0"
@@ -349,39 +310,12 @@ test "a token's name has to be a station's number, and two stations can't share 
 
 // ## One station can't hold up the others
 
-// Starts the node again with a frame of this many slots, which lasts about 10 seconds.
-fn with_frame(slot_count: Int, scenario: fn()) {
-  with_server(() => {
-    slot_ms = 10_000 / slot_count
-    start(["--listen", "127.0.0.1:8090", "--slots", "{slot_count}", "--slot-ms", "{slot_ms}"])
-    sign_in([0, 1, 2, 3, 4, 5])
-    scenario()
-  })
-}
-
-// Lets some frames pass, in which these stations acknowledge whatever they're offered.
-fn pass_frames(count: Int, answering: [Int]) {
-  end = Clock.now() + 10s * count
-  while Clock.now() < end {
-    for station in answering {
-      line = status(station)
-      if field(line, "phase") == "offered" { _ = send(station, "ACK {field(line, "next")}") }
-    }
-
-    wait(min(5s, end - Clock.now()))
-  }
-}
-
 // Stations 1, 2 and so on report in turn, and each one's offer is switched before the next.
 fn set_up(reports: [Str]) {
   for index, text in reports {
     _ = send(index + 1, "REPORT {text}")
     pass_frames(5, answering: List.filled_by(index + 1, at => at + 1))
   }
-}
-
-fn slots_of(stations: [Int]) -> List<Text> {
-  stations.map(station => field(status(station), "slots"))
 }
 
 fn set_up_branches() {
@@ -407,13 +341,13 @@ test "the post is sent news of a silence, which outlasts a power failure and a r
   with_frame(4, () => {
     _ = send(1, "REPORT send=1 to=0 hears=0")
     (own, summary) = (status(1), status(0))
-    wait(40s)
+    wait(frames(4))
     power_loss()
     start([])
     reconnect([0, 1])
-    wait(70s)
+    wait(frames(7))
     expect news(0) == []
-    wait(20s)
+    wait(frames(2))
     expect news(0) == ["NEWS {summary[3..]} silent_stations=1"]
 
     power_loss()
@@ -521,7 +455,7 @@ test "an offer that can't do without a silent station keeps its version and ackn
 
     line = status(1)
     expect field(line, "phase") == "acked" and field(line, "slots") == "0,1,2,3"
-    expect Clock.now() < Moment.from_ms(number(line, "from") * 10_000)
+    expect Clock.now() < switch_time(line)
     expect field(send(2, "ACK 2"), "phase") == "agreed"
   })
 }
@@ -542,11 +476,6 @@ test "a repair is agreed while another station's demand keeps changing" {
 
 // ## Quotas and priority
 
-// Returns each station's quota, or "" if it isn't limited.
-fn quotas_of(stations: [Int]) -> List<Text> {
-  stations.map(station => field(status(station), "quota"))
-}
-
 test "quotas follow a report and the priority list at once, with no acknowledgment" {
   with_frame(16, () => {
     set_up_ridge()
@@ -561,16 +490,6 @@ test "quotas follow a report and the priority list at once, with no acknowledgme
     pass_frames(5, answering: [1, 2, 3])
     expect status(0) == "OK running=4 short_stations=- clashing_stations=- priority_stations=1"
   })
-}
-
-fn slot_counts(stations: [Int]) -> List<Int> {
-  stations.map(station => numbers(status(station), "slots").size)
-}
-
-// Has everyone acknowledge one offer, and expects no other after its switch.
-fn come_to_rest() {
-  pass_frames(5, answering: [1, 2, 3, 4, 5])
-  expect field(status(0), "next") == ""
 }
 
 // Station 5 is behind a relay, and asks for as much as each of 2, 3 and 4.
@@ -690,11 +609,6 @@ test "a newcomer gets a station's last slot only by priority" {
 // ## Holding the schedule
 
 const ridge_at_rest = "OK running=3 short_stations=- clashing_stations=-"
-
-fn expect_offer(summary: Str, version: Int, waiting_for: Str) {
-  expect number(summary, "next") == version and field(summary, "waiting_for") == waiting_for
-  expect field(summary, "phase") == "offered" and field(summary, "held") == ""
-}
 
 test "a hold and its end can be repeated, and are no news to a station" {
   with_frame(16, () => {
@@ -821,7 +735,7 @@ test "a hold doesn't fix the frame, and is kept in a new one" {
   with_server(() => {
     sign_in([0])
     _ = send(0, "HOLD")
-    start(["--listen", "127.0.0.1:8090", "--slots", "6"])
+    start(arguments(6))
     expect send(1, "HELLO {token(1)}").contains(" frame_slots=6 ")
     reconnect([0])
     expect status(0) == "OK running=0 short_stations=- clashing_stations=- held=yes"
@@ -829,11 +743,6 @@ test "a hold doesn't fix the frame, and is kept in a new one" {
 }
 
 // ## Reports while an offer is open
-
-// Waits until just after the next of `with_frame`'s frames has begun.
-fn next_frame() {
-  wait(Frame { slot_count: 1, slot_ms: 10_000 }.time_left(Clock.now()) + 10ms)
-}
 
 test "a repair is agreed while another station's links keep changing" {
   with_frame(16, () => {
@@ -941,16 +850,16 @@ test "a station that's back is served after the open offer, and can become silen
     expect_offer(status(0), 5, waiting_for: "2")
     expect field(status(0), "silent_stations") == ""
 
-    from = number(send(2, "ACK 5"), "from")
-    wait(Moment.from_ms(from * 10_000) - Clock.now() + 1s)
+    agreed = send(2, "ACK 5")
+    wait(switch_time(agreed) - Clock.now() + 1s)
     expect_offer(status(0), 6, waiting_for: "1")
     expect numbers(status(1), "next_slots").size == 5
 
-    wait(40s)
+    wait(frames(4))
     expect field(send(1, "BACK"), "phase") == "offered"
-    wait(40s)
+    wait(frames(4))
     expect field(status(1), "silent") == ""
-    wait(10s)
+    wait(frames(1))
     expect field(status(1), "silent") == "yes"
   })
 }
@@ -961,7 +870,7 @@ test "a station that's back is served after the open offer, and can become silen
 fn restart_on_fork() {
   set_up_fork()
   scenarios.kill()
-  wait(100s)
+  wait(frames(10))
   start([])
   reconnect([0, 3, 4])
 }
@@ -969,7 +878,7 @@ fn restart_on_fork() {
 test "stations can finish a repair after the node has been down" {
   with_frame(16, () => {
     restart_on_fork()
-    wait(20s)
+    wait(frames(2))
     expect_offer(status(0), 6, waiting_for: "3,4")
     expect field(status(0), "silent_stations") == ""
     expect [3, 4].map(station => field(send(station, "ACK 6"), "phase")) == ["acked", "agreed"]
@@ -980,9 +889,9 @@ test "a station that doesn't answer is silent 8 whole frames after the node star
   with_frame(16, () => {
     restart_on_fork()
     _ = send(3, "ACK 6")
-    wait(70s)
+    wait(frames(7))
     expect field(status(0), "silent_stations") == ""
-    wait(21s)
+    wait(frames(2) + 1s)
     expect field(status(0), "silent_stations") == "4"
   })
 }
@@ -991,7 +900,7 @@ test "a node that can't save its start still answers a request that changes noth
   with_frame(16, () => {
     set_up_fork()
     scenarios.kill()
-    wait(100s)
+    wait(frames(10))
     set_disk_fault(:full)
     start([])
     reconnect([0, 3])
@@ -1012,9 +921,9 @@ fn agree_to_priority() -> Moment {
   _ = send(0, "PRIORITY 3")
   _ = send(3, "REPORT send=3 to=0 hears=0")
   _ = send(1, "ACK 3")
-  from = number(send(3, "ACK 3"), "from")
+  agreed = send(3, "ACK 3")
   for station in 0..=3 { _ = news(station) }
-  Moment.from_ms(from * 10_000)
+  switch_time(agreed)
 }
 
 const switched_lines: List<(Int, Text)> = [
@@ -1078,7 +987,7 @@ test "a switch that's saved in time is one piece of news, with the offer that fo
     offer_to_two()
     for station in [1, 2] { _ = send(station, "ACK 2") }
     _ = send(1, "REPORT send=2 to=8 hears=8")
-    wait(20s)
+    wait(short_frames(5))
     expect news(1).map(line => (field(line, "slots"), field(line, "next"))) == [("0", "3")]
   })
 }
@@ -1094,7 +1003,7 @@ test "stations that report at once get one offer, and agree to it at once" {
       expect replies.any(reply => field(reply, "phase") == "agreed")
     })
 
-    wait(20s)
+    wait(short_frames(5))
     expect [1, 2, 3].map(station => field(status(station), "slots")).sorted() == ["0", "1", "2"]
   })
 }
@@ -1117,7 +1026,7 @@ test "a silent station's acknowledgment either beats a change that goes around i
   with_server(() => {
     sign_in([0, 1, 2])
     _ = send(1, "REPORT send=1 to=0 hears=0")
-    wait(40s)
+    wait(short_frames(10))
     (acked, _) = simulate(only: [], () => {
       tasks.all(() => send(1, "ACK 1"), () => send(2, "REPORT send=1 to=0 hears=0"))
     })
@@ -1132,7 +1041,7 @@ test "a station that's back either beats a change that goes around it or is serv
   with_server(() => {
     sign_in([0, 1, 2])
     _ = send(1, "REPORT send=1 to=0 hears=0")
-    wait(40s)
+    wait(short_frames(10))
     (back, _) = simulate(only: [], () => {
       tasks.all(() => send(1, "BACK"), () => send(2, "REPORT send=1 to=0 hears=0"))
     })
@@ -1166,7 +1075,7 @@ test "the last acknowledgment either beats a hold or is refused" {
     (acked, held) =
       simulate(only: [], () => { tasks.all(() => send(2, "ACK 2"), () => send(0, "HOLD")) })
 
-    wait(20s)
+    wait(short_frames(5))
     outcome = [field(held, "held"), field(status(0), "held")] + slots_of([1, 2])
     expect outcome
       == if acked == "ERR stale" {
@@ -1196,7 +1105,7 @@ test "whatever fails, a confirmed acknowledgment is kept, and nothing starts wit
     _ = send(1, "ACK 2")
     reply = simulate(() => send(2, "ACK 2"))
 
-    wait(20s)
+    wait(short_frames(5))
     start([])
     reconnect([1])
     line = status(1)
@@ -1232,7 +1141,7 @@ test "whatever fails as its frame comes, an agreed schedule starts" {
   with_server(() => {
     offer_to_two()
     for station in [1, 2] { _ = send(station, "ACK 2") }
-    simulate(() => wait(20s))
+    simulate(() => wait(short_frames(5)))
 
     wait(2s)
     reconnect([1])
@@ -1244,12 +1153,14 @@ test "whatever fails as a station becomes silent, the other is offered its slot 
   with_server(() => {
     offer_to_two()
     _ = send(1, "ACK 2")
-    wait(28s)
+    wait(short_frames(7))
     since = checkpoint()
-    simulate(() => wait(12s))
+    simulate(() => wait(short_frames(3)))
 
     wait(2s)
-    if since.output().contains("listening on") { wait(36s) }  // A start begins the count again.
+
+    // A start begins the count again.
+    if since.output().contains("listening on") { wait(short_frames(9)) }
     sign_in([0])
     expect numbers(status(0), "silent_stations").has(2)
     expect number(status(0), "next") > 2
@@ -1272,7 +1183,7 @@ test "after the clock is set back, an agreed switch waits, and an open offer is 
     wait(2s)
     offer = status(1)
     expect field(offer, "next") == "3"
-    expect number(offer, "from") * 4_000 <= (Clock.now() + 16s).ms()
+    expect switch_time(offer, short_frames(1)) <= Clock.now() + short_frames(4)
 
     for station in [1, 2] { _ = send(station, "ACK 3") }
     agreed = status(1)
@@ -1322,9 +1233,6 @@ type Action =
 
 type Actions = List<Action> where it.size <= 16
 
-// These frames are so long that the requests' own time never adds up to one.
-const long_frame = Frame { slot_count: 4, slot_ms: 60_000 }
-
 // Takes the action both at the server and in `talks`.
 fn act(action: Action, edit talks: Negotiation) {
   now = long_frame.number_at(Clock.now())
@@ -1370,8 +1278,7 @@ fn act(action: Action, edit talks: Negotiation) {
       expect send(post, "RESUME") == "OK {status_text.lines(talks)[post]}"
     }
     :frames_pass(pairs) => {
-      scenarios.move_clock(8m * pairs)
-      wait(2s)
+      pass_long_frames(2 * pairs)
       talks.advance(now + 2 * pairs)
     }
     :power_fails => {
@@ -1387,16 +1294,6 @@ fn expect_same_statuses(talks: Negotiation) {
   lines = status_text.lines(talks)
   rows = talks.network.known_stations().map(station => "ROW {lines[station]}\n")
   expect send(post, "LIST") == "{rows.join("")}OK {lines[post]}"
-}
-
-// Starts the node again, at the start of a long frame.
-fn with_long_frame(scenario: fn()) {
-  with_server(() => {
-    scenarios.move_clock(long_frame.time_left(Clock.now()))
-    start(["--listen", "127.0.0.1:8090", "--slots", "4", "--slot-ms", "60000"])
-    sign_in([0, 1, 2, 3])
-    scenario()
-  })
 }
 
 // radios.tests judges the negotiation itself. This is about the server around it.
@@ -1435,11 +1332,6 @@ type Unwritable = Int where 0 <= it <= 8  // For how many frames after the start
 
 fn listed(name: Str) -> Set<Int> { Set.of(numbers(status(post), name)) }
 
-fn pass_long_frames(count: Int) {
-  scenarios.move_clock(4m * count)
-  wait(2s)
-}
-
 test "a station becomes silent 8 whole frames after any start, and no sooner" (
   actions: FewActions,
   downtime: Downtime,
@@ -1452,7 +1344,7 @@ test "a station becomes silent 8 whole frames after any start, and no sooner" (
     silent = listed("silent_stations")
 
     scenarios.kill()
-    scenarios.move_clock(4m * downtime)
+    scenarios.move_clock(long_frames(downtime))
     if unwritable > 0 { set_disk_fault(:full) }
     start([])
     reconnect([0])
@@ -1519,7 +1411,7 @@ test "only a station's report or an offer fixes the frame" (actions: FewActions)
     has_report = send(post, "LIST").contains("ROW")
     send_sigterm()
     since = checkpoint()
-    start(["--listen", "127.0.0.1:8090", "--slots", "5", "--slot-ms", "60000"])
+    start_with(Frame { ..long_frame, slot_count: 5 })
     expect since.exit_codes() == if has_report or has_offered { [2] } else { [] }
     if has_report or has_offered { return }
     reconnect([0])
