@@ -3,40 +3,21 @@ import tasks
 import server/scenarios {
   checkpoint, power_loss, send_sigterm, set_disk_fault, start, wait, write_bytes,
 }
-import ./examples { report }
 import ./fields { field, number, numbers }
+import ./status as status_text
 import ./scenes/node {
   arguments, come_to_rest, exchange, expect_offer, frames, long_frame, long_frames, news,
   next_frame, pass_frames, pass_long_frames, quotas_of, reconnect, send, short_frame, short_frames,
   sign_in, slot_counts, slots_of, start_with, status, switch_time, token, usual_frame, with_frame,
   with_long_frame, with_server,
 }
-import ./status as status_text
+import ./scenes/sessions { act, Action, expect_same_statuses, FewActions }
+import ./scenes/setups {
+  offer_half, offer_to_two, ridge_at_rest, set_up, set_up_branches, set_up_fork, set_up_ridge,
+  start_two,
+}
 
 with scenarios
-
-// Stations 1 and 2 are far apart, and each has been offered slot 0 in version 2.
-fn offer_to_two() {
-  sign_in([1, 2])
-  expect field(send(1, "REPORT send=1 to=8 hears=8"), "next") == "1"
-  expect field(send(2, "REPORT send=1 to=9 hears=9"), "next") == "2"
-}
-
-fn start_two() {
-  offer_to_two()
-  for station in [1, 2] { _ = send(station, "ACK 2") }
-  wait(short_frames(5))
-}
-
-// In version 2, station 1 is to give half of the frame to station 2. That can't be done without 2,
-// so the offer stands however long it takes to answer.
-fn offer_half() {
-  sign_in([1, 2])
-  _ = send(1, "REPORT send=4 to=0 hears=0")
-  _ = send(1, "ACK 1")
-  wait(short_frames(5))
-  _ = send(2, "REPORT send=4 to=0 hears=0")
-}
 
 test "a schedule starts at its frame, once both stations have acknowledged it" {
   with_server(() => {
@@ -310,33 +291,6 @@ test "a token's name has to be a station's number, and two stations can't share 
 
 // ## One station can't hold up the others
 
-// Stations 1, 2 and so on report in turn, and each one's offer is switched before the next.
-fn set_up(reports: [Str]) {
-  for index, text in reports {
-    _ = send(index + 1, "REPORT {text}")
-    pass_frames(5, answering: List.filled_by(index + 1, at => at + 1))
-  }
-}
-
-fn set_up_branches() {
-  set_up([
-    "send=1 to=0 hears=0",
-    "send=1 to=0 hears=0",
-    "send=1 to=1 hears=1",
-    "send=1 to=2 hears=2",
-    "send=1 to=0 hears=0",
-  ])
-  expect slots_of([1, 2, 3, 4, 5]) == ["0,2", "1,3", "1", "0", "4"]
-}
-
-// Two branches, and then a link between their tips. Now 3 clashes with 2, and 4 with 1.
-fn set_up_fork() {
-  set_up_branches()
-  _ = send(3, "REPORT send=1 to=1 hears=1,4")
-  expect status(0).contains(" clashing_stations=1,2,3,4 next=6 ")
-  expect field(status(0), "waiting_for") == "3,4"
-}
-
 test "the post is sent news of a silence, which outlasts a power failure and a report" {
   with_frame(4, () => {
     _ = send(1, "REPORT send=1 to=0 hears=0")
@@ -358,11 +312,6 @@ test "the post is sent news of a silence, which outlasts a power failure and a r
     _ = send(1, "ACK 1")
     expect news(0).map(line => line.ends_with(" waiting_for=- limited_stations=1")) == [true]
   })
-}
-
-fn set_up_ridge() {
-  set_up(["send=1 to=0 hears=0", "send=1 to=0 hears=0", "send=2 to=1 hears=1,2"])
-  expect slots_of([1, 2, 3]) == ["0,3,5", "1", "2,4"]
 }
 
 // Relay 1 dies, and station 3 forwards to relay 2 instead.
@@ -607,8 +556,6 @@ test "a newcomer gets a station's last slot only by priority" {
 }
 
 // ## Holding the schedule
-
-const ridge_at_rest = "OK running=3 short_stations=- clashing_stations=-"
 
 test "a hold and its end can be repeated, and are no news to a station" {
   with_frame(16, () => {
@@ -1213,102 +1160,6 @@ test "a node that starts with a full disk still tells stations their slots" {
 }
 
 // ## Generated sessions
-
-type Member = Int where 1 <= it <= 3
-type Peer = Int where 0 <= it <= 4
-type Few = Int where 0 <= it <= 2
-
-type Action =
-  | reports(station: Member, demand: Few, next_hop: Peer)
-  | post_hears(Member)
-  | prioritizes(Member)
-  | acknowledges(Member)
-  | all_acknowledge
-  | comes_back(Member)
-  | retires(Member)
-  | holds
-  | resumes
-  | frames_pass(pairs: Few)
-  | power_fails
-
-type Actions = List<Action> where it.size <= 16
-
-// Takes the action both at the server and in `talks`.
-fn act(action: Action, edit talks: Negotiation) {
-  now = long_frame.number_at(Clock.now())
-  match action {
-    :reports(station, demand, next_hop) => {
-      reply = send(station, "REPORT send={demand} to={next_hop} hears=-")
-      if station == next_hop {
-        expect reply == "ERR bad"
-        return
-      }
-
-      talks.report(station, report(demand, next_hop), now)
-      expect reply == "OK {status_text.lines(talks)[station]}"
-    }
-    :post_hears(station) => {
-      talks.report(post, report(0, post, [station]), now)
-      expect send(post, "HEARS {station}") == "OK {status_text.lines(talks)[post]}"
-    }
-    :prioritizes(station) => {
-      talks.prioritize(Set.of([station]), now)
-      expect send(post, "PRIORITY {station}") == "OK {status_text.lines(talks)[post]}"
-    }
-    :acknowledges(station) => {
-      version = talks.next?.version else talks.running_version
-      talks.acknowledge(station, version, now)
-      expect send(station, "ACK {version}") == "OK {status_text.lines(talks)[station]}"
-    }
-    :all_acknowledge => for station in 1..=3 { act(:acknowledges(station), edit talks) }
-    :comes_back(station) => {
-      talks.come_back(station, now)
-      expect send(station, "BACK") == "OK {status_text.lines(talks)[station]}"
-    }
-    :retires(station) => {
-      talks.retire(station, now)
-      expect send(post, "RETIRE {station}") == "OK {status_text.lines(talks)[post]}"
-    }
-    :holds => {
-      talks.hold()
-      expect send(post, "HOLD") == "OK {status_text.lines(talks)[post]}"
-    }
-    :resumes => {
-      talks.resume(now)
-      expect send(post, "RESUME") == "OK {status_text.lines(talks)[post]}"
-    }
-    :frames_pass(pairs) => {
-      pass_long_frames(2 * pairs)
-      talks.advance(now + 2 * pairs)
-    }
-    :power_fails => {
-      power_loss()
-      start([])
-      reconnect([0, 1, 2, 3])
-      talks.note_start(now)
-    }
-  }
-}
-
-fn expect_same_statuses(talks: Negotiation) {
-  lines = status_text.lines(talks)
-  rows = talks.network.known_stations().map(station => "ROW {lines[station]}\n")
-  expect send(post, "LIST") == "{rows.join("")}OK {lines[post]}"
-}
-
-// radios.tests judges the negotiation itself. This is about the server around it.
-test "the server shows all that it has confirmed, even after a power failure" (actions: Actions) {
-  set_time_limit(120s)
-  with_long_frame(() => {
-    var talks = Negotiation(long_frame)
-    for action in actions + [:power_fails] {
-      act(action, edit talks)
-      expect_same_statuses(talks)
-    }
-  })
-}
-
-type FewActions = List<Action> where it.size <= 6
 
 test "whatever has happened, a silent station is told, and can end that" (actions: FewActions) {
   set_time_limit(120s)
