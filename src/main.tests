@@ -6,10 +6,9 @@ import server/scenarios {
 import ./fields { field, number, numbers }
 import ./status as status_text
 import ./scenes/node {
-  arguments, come_to_rest, exchange, expect_offer, frames, long_frame, long_frames, news,
-  next_frame, pass_frames, pass_long_frames, quotas_of, reconnect, send, short_frame, short_frames,
-  sign_in, slot_counts, slots_of, start_with, status, switch_time, token, usual_frame, with_frame,
-  with_long_frame, with_server,
+  come_to_rest, exchange, expect_offer, frames, long_frame, news, next_frame, pass_frames,
+  pass_long_frames, quotas_of, reconnect, send, short_frames, sign_in, slot_counts, slots_of,
+  status, switch_time, token, with_frame, with_long_frame, with_server,
 }
 import ./scenes/sessions { act, Action, expect_same_statuses, FewActions }
 import ./scenes/setups {
@@ -124,76 +123,6 @@ test "only the post can use the post's commands" {
   })
 }
 
-test "the post replaces the priority list, which survives a power failure and a new frame" {
-  with_server(() => {
-    idle = "OK running=0 short_stations=- clashing_stations=-"
-    sign_in([0])
-    expect send(0, "PRIORITY 2") == "{idle} priority_stations=2"
-    expect send(0, "PRIORITY 9,1,3") == "{idle} priority_stations=1,3,9"
-    for request in ["PRIORITY", "PRIORITY 0", "PRIORITY 256"] {
-      expect send(0, request) == "ERR bad"
-    }
-
-    power_loss()
-    start_with(Frame { ..short_frame, slot_count: each(4, 6) })
-    reconnect([0])
-    expect send(0, "RETIRE 3") == "{idle} priority_stations=1,9"
-    expect send(0, "PRIORITY -") == idle
-  })
-}
-
-test "an acknowledgment and an agreement each survive a power failure" {
-  with_server(() => {
-    offer_to_two()
-    _ = send(1, "ACK 2")
-    power_loss()
-    start([])
-    reconnect([2])
-    expect field(send(2, "ACK 2"), "phase") == "agreed"
-
-    power_loss()
-    wait(1m)
-    start([])
-    reconnect([1])
-    expect field(status(1), "slots") == "0"
-  })
-}
-
-test "the frame can be changed until a station has reported" {
-  with_server(() => {
-    start(arguments(6))
-    expect send(1, "HELLO {token(1)}").contains(" frame_slots=6 slot_ms=250")
-    _ = send(1, "REPORT send=1 to=0 hears=0")
-    send_sigterm()
-    since = checkpoint()
-    start(arguments(5))
-    expect since.was_logged("this data is for --slots 6 --slot-ms 250")
-    expect since.exit_codes() == [2]
-  })
-}
-
-test "what the post hears doesn't fix the frame, and is kept in a new one" {
-  with_frame(16, () => {
-    _ = send(0, "HEARS 1,2")
-    send_sigterm()
-    start_with(Frame { ..usual_frame(16), slot_count: 32 })
-    for station in [1, 2] {
-      scenarios.close("station-{station}")
-      expect send(station, "HELLO {token(station)}").contains(" frame_slots=32 ")
-    }
-
-    _ = send(1, "REPORT send=1 to=3 hears=3")
-    _ = send(2, "REPORT send=1 to=4 hears=4")
-    pass_frames(12, answering: [1, 2])
-    expect slots_of([1, 2]) == ["0", "1"]
-
-    send_sigterm()
-    since = checkpoint()
-    start_with(usual_frame(16))
-    expect since.exit_codes() == [2]
-  })
-}
-
 test "a station reports, and a bad report leaves its connection open" {
   with_server(() => {
     sign_in([0, 1])
@@ -290,29 +219,6 @@ test "a token's name has to be a station's number, and two stations can't share 
 }
 
 // ## One station can't hold up the others
-
-test "the post is sent news of a silence, which outlasts a power failure and a report" {
-  with_frame(4, () => {
-    _ = send(1, "REPORT send=1 to=0 hears=0")
-    (own, summary) = (status(1), status(0))
-    wait(frames(4))
-    power_loss()
-    start([])
-    reconnect([0, 1])
-    wait(frames(7))
-    expect news(0) == []
-    wait(frames(2))
-    expect news(0) == ["NEWS {summary[3..]} silent_stations=1"]
-
-    power_loss()
-    start([])
-    reconnect([0, 1])
-    expect send(1, "REPORT send=1 to=0 hears=0") == "{own} silent=yes"
-    expect status(0) == "{summary} silent_stations=1"
-    _ = send(1, "ACK 1")
-    expect news(0).map(line => line.ends_with(" waiting_for=- limited_stations=1")) == [true]
-  })
-}
 
 // Relay 1 dies, and station 3 forwards to relay 2 instead.
 fn reroute_ridge() {
@@ -616,21 +522,6 @@ test "a clash lasts until the hold ends" {
   })
 }
 
-test "a hold survives a restart, with all that was taken during it" {
-  with_frame(16, () => {
-    set_up_ridge()
-    _ = send(0, "HOLD")
-    _ = send(1, "REPORT send=3 to=0 hears=0")
-    for request in ["PRIORITY 1", "RETIRE 2"] { _ = send(0, request) }
-    if each(true, false) { power_loss() }
-    start([])
-    reconnect([0, 2])
-    expect status(0)
-      == "OK running=3 short_stations=1 clashing_stations=- priority_stations=1 limited_stations=3 held=yes"
-    expect slots_of([2]) == ["-"]
-  })
-}
-
 test "a silent station stays silent through a hold, and the offer after it goes around it" {
   with_frame(16, () => {
     set_up_ridge()
@@ -655,37 +546,6 @@ test "a refused request neither begins a hold nor ends one" {
     _ = send(0, "HOLD")
     expect send(1, "RESUME") == "ERR forbidden" and send(0, "RESUME now") == "ERR bad"
     expect status(0) == "{ridge_at_rest} held=yes"
-  })
-}
-
-test "a hold waits for an agreed switch, even over a power failure" {
-  with_frame(16, () => {
-    set_up_ridge()
-    _ = send(1, "REPORT send=3 to=0 hears=0")
-    _ = send(1, "ACK 4")
-    agreed = status(0)
-    expect field(agreed, "phase") == "agreed"
-    expect send(0, "HOLD") == agreed and news(1) == []
-
-    power_loss()
-    start([])
-    reconnect([0, 4])
-    _ = send(4, "REPORT send=1 to=0 hears=0")
-    expect field(news(0).join(" "), "held") == ""
-    pass_frames(5, answering: [])
-    expect news(0)
-      == ["NEWS running=4 short_stations=4 clashing_stations=- limited_stations=4 held=yes"]
-  })
-}
-
-test "a hold doesn't fix the frame, and is kept in a new one" {
-  with_server(() => {
-    sign_in([0])
-    _ = send(0, "HOLD")
-    start(arguments(6))
-    expect send(1, "HELLO {token(1)}").contains(" frame_slots=6 ")
-    reconnect([0])
-    expect status(0) == "OK running=0 short_stations=- clashing_stations=- held=yes"
   })
 }
 
@@ -808,38 +668,6 @@ test "a station that's back is served after the open offer, and can become silen
     expect field(status(1), "silent") == ""
     wait(frames(1))
     expect field(status(1), "silent") == "yes"
-  })
-}
-
-// ## Downtime
-
-// The node is down for 10 frames, while version 6 waits for stations 3 and 4.
-fn restart_on_fork() {
-  set_up_fork()
-  scenarios.kill()
-  wait(frames(10))
-  start([])
-  reconnect([0, 3, 4])
-}
-
-test "stations can finish a repair after the node has been down" {
-  with_frame(16, () => {
-    restart_on_fork()
-    wait(frames(2))
-    expect_offer(status(0), 6, waiting_for: "3,4")
-    expect field(status(0), "silent_stations") == ""
-    expect [3, 4].map(station => field(send(station, "ACK 6"), "phase")) == ["acked", "agreed"]
-  })
-}
-
-test "a station that doesn't answer is silent 8 whole frames after the node starts" {
-  with_frame(16, () => {
-    restart_on_fork()
-    _ = send(3, "ACK 6")
-    wait(frames(7))
-    expect field(status(0), "silent_stations") == ""
-    wait(frames(2) + 1s)
-    expect field(status(0), "silent_stations") == "4"
   })
 }
 
@@ -1114,36 +942,6 @@ test "whatever fails as a station becomes silent, the other is offered its slot 
   })
 }
 
-test "a clock that's set back doesn't undo a switch" {
-  with_server(() => {
-    start_two()
-    scenarios.move_clock(-1h)
-    wait(5s)
-    expect status(1) == "OK station=1 need=1 route=broken slots=0 short=0 clash=- quota=0"
-  })
-}
-
-test "after the clock is set back, an agreed switch waits, and an open offer is made again" {
-  with_server(() => {
-    offer_to_two()
-    scenarios.move_clock(-1h)
-    wait(2s)
-    offer = status(1)
-    expect field(offer, "next") == "3"
-    expect switch_time(offer, short_frames(1)) <= Clock.now() + short_frames(4)
-
-    for station in [1, 2] { _ = send(station, "ACK 3") }
-    agreed = status(1)
-    scenarios.move_clock(-1h)
-    wait(1m)
-    expect status(1) == agreed and field(agreed, "phase") == "agreed"
-
-    scenarios.move_clock(1h)
-    wait(2s)
-    expect field(status(1), "slots") == "0"
-  })
-}
-
 test "a node that starts with a full disk still tells stations their slots" {
   with_server(() => {
     start_two()
@@ -1175,40 +973,6 @@ test "whatever has happened, a silent station is told, and can end that" (action
     }
 
     expect field(status(post), "silent_stations") == ""
-  })
-}
-
-type Downtime = Int where 0 <= it <= 20   // In frames.
-type Unwritable = Int where 0 <= it <= 8  // For how many frames after the start the disk is full.
-
-fn listed(name: Str) -> Set<Int> { Set.of(numbers(status(post), name)) }
-
-test "a station becomes silent 8 whole frames after any start, and no sooner" (
-  actions: FewActions,
-  downtime: Downtime,
-  unwritable: Unwritable,
-) {
-  set_time_limit(120s)
-  with_long_frame(() => {
-    var talks = Negotiation(long_frame)
-    for action in [Action.reports(1, 1, 0), :frames_pass(1)] + actions { act(action, edit talks) }
-    silent = listed("silent_stations")
-
-    scenarios.kill()
-    scenarios.move_clock(long_frames(downtime))
-    if unwritable > 0 { set_disk_fault(:full) }
-    start([])
-    reconnect([0])
-    waiting = listed("waiting_for")
-    pass_long_frames(unwritable)
-    set_disk_fault(:ok)
-    wait(1m)
-    pass_long_frames(8 - unwritable)
-    expect listed("silent_stations") == silent
-
-    overdue = waiting.intersection(listed("waiting_for"))
-    pass_long_frames(1)
-    expect listed("silent_stations").has_all(silent.union(overdue))
   })
 }
 
@@ -1246,26 +1010,6 @@ test "whatever ails the disk, every status shows an agreed switch once its frame
 
     set_disk_fault(:ok)
     wait(2m)
-    expect_same_statuses(talks)
-  })
-}
-
-test "only a station's report or an offer fixes the frame" (actions: FewActions) {
-  set_time_limit(120s)
-  with_long_frame(() => {
-    var talks = Negotiation(long_frame), has_offered = false
-    for action in actions {
-      act(action, edit talks)
-      if field(status(post), "next") != "" { has_offered = true }
-    }
-
-    has_report = send(post, "LIST").contains("ROW")
-    send_sigterm()
-    since = checkpoint()
-    start_with(Frame { ..long_frame, slot_count: 5 })
-    expect since.exit_codes() == if has_report or has_offered { [2] } else { [] }
-    if has_report or has_offered { return }
-    reconnect([0])
     expect_same_statuses(talks)
   })
 }

@@ -1,5 +1,4 @@
-// Plays drawn sessions both at the server and in a negotiation of the test's own, in the long
-// frame.
+// Plays drawn sessions in the long frame, both at the server and in a plain negotiation.
 import server/scenarios { power_loss, start }
 import ../examples { report }
 import ../negotiation { Negotiation }
