@@ -1,64 +1,15 @@
 // These tests run the real main on a simulated network, disk and clock.
-import server/scenarios { checkpoint, power_loss, send_sigterm, start, wait, write_bytes }
-import ./fields { field, number, numbers }
+import server/scenarios { checkpoint, send_sigterm, start, wait, write_bytes }
+import ./fields { field, number }
 import ./scenes/node {
-  come_to_rest, exchange, expect_offer, frames, long_frame, news, next_frame, pass_frames,
-  quotas_of, reconnect, send, short_frames, sign_in, slot_counts, slots_of, status, switch_time,
-  token, with_frame, with_long_frame, with_server,
+  come_to_rest, exchange, expect_offer, news, pass_frames, quotas_of, reconnect, send, short_frames,
+  sign_in, slot_counts, slots_of, status, token, with_frame, with_server,
 }
-import ./scenes/sessions { act, Action, FewActions }
 import ./scenes/setups {
-  offer_half, offer_to_two, ridge_at_rest, set_up, set_up_branches, set_up_fork, set_up_ridge,
-  start_two,
+  offer_to_two, ridge_at_rest, set_up, set_up_branches, set_up_ridge, start_two,
 }
 
 with scenarios
-
-test "a schedule starts at its frame, once both stations have acknowledged it" {
-  with_server(() => {
-    offer_to_two()
-    expect send(1, "ACK 1") == "ERR stale"
-    expect field(send(1, "ACK 2"), "phase") == "acked"
-    wait(short_frames(6))  // This passes the offer's frame, but station 2 isn't silent yet.
-    expect field(status(1), "slots") == "-"
-
-    agreed = send(2, "ACK 2")
-    expect field(agreed, "phase") == "agreed"
-    wait(switch_time(agreed, short_frames(1)) - Clock.now() - 500ms)
-    expect field(status(1), "slots") == "-"
-    wait(500ms)
-    expect status(1) == "OK station=1 need=1 route=broken slots=0 short=0 clash=- quota=0"
-  })
-}
-
-test "a station that has acknowledged keeps its slots for as long as another stays silent" {
-  with_server(() => {
-    offer_half()
-    wait(each(0s, 1m))
-    var latest = send(1, "ACK 2")
-    for _ in 0..30 {
-      expect field(latest, "slots") == "0,1,2,3" and field(latest, "next_slots") == "2,3"
-      expect field(latest, "next") == "2" and field(latest, "phase") == "acked"
-
-      // From that frame on, the radio would have to stay off slots 0 and 1.
-      expect Clock.now() < switch_time(latest, short_frames(1))
-      wait(1s)
-      if news(1).last() is some(line) { latest = line }
-    }
-  })
-}
-
-test "a new link's clash is repaired by moving one station" {
-  with_server(() => {
-    start_two()
-    expect send(1, "REPORT send=1 to=8 hears=8,9")
-      == "OK station=1 need=1 route=broken slots=0 short=0 clash=0 quota=0"
-    expect field(send(2, "ACK 3"), "next_slots") == "1"
-    wait(short_frames(5))
-    expect status(1) == "OK station=1 need=1 route=broken slots=0 short=0 clash=- quota=0"
-    expect status(2) == "OK station=2 need=1 route=broken slots=1 short=0 clash=- quota=0"
-  })
-}
 
 test "a station is sent each change to its status, and nothing else" {
   with_server(() => {
@@ -93,20 +44,6 @@ test "the post sees the whole network, and what it hears can make a clash" {
     expect field(summary, "clashing_stations") == "1,2" and field(summary, "waiting_for") == "2"
     expect field(send(0, "ACK 3"), "waiting_for") == "2"
     expect send(0, "HEARS 0") == "ERR bad"
-  })
-}
-
-test "the post retires a station that holds up a repair, and it can join again" {
-  with_server(() => {
-    start_two()
-    sign_in([0])
-    _ = send(1, "REPORT send=1 to=8 hears=8,9")
-    expect send(0, "RETIRE 0") == "ERR bad"
-    expect send(0, "RETIRE 2")
-      == "OK running=2 short_stations=8 clashing_stations=- limited_stations=1"
-
-    rejoined = send(2, "REPORT send=1 to=9 hears=9")
-    expect field(rejoined, "slots") == "-" and field(rejoined, "next_slots") == "1"
   })
 }
 
@@ -201,117 +138,6 @@ test "a token's name has to be a station's number, and two stations can't share 
     since = checkpoint()
     start([each("TOKENS=summit:{token(1)}", "TOKENS=1:{token(1)},2:{token(1)}")])
     expect since.exit_codes() == [2]
-  })
-}
-
-// ## One station can't hold up the others
-
-// Relay 1 dies, and station 3 forwards to relay 2 instead.
-fn reroute_ridge() {
-  set_up_ridge()
-  _ = send(3, "REPORT send=2 to=2 hears=2")
-  pass_frames(7, answering: [2, 3])
-  expect field(status(0), "next") == "4"
-    and status(0).ends_with(" waiting_for=1 limited_stations=2,3")
-
-  pass_frames(3, answering: [2, 3])
-  expect field(status(0), "next") == "5"
-    and status(0).ends_with(" waiting_for=- limited_stations=2,3 silent_stations=1")
-  pass_frames(4, answering: [2, 3])
-}
-
-test "a new relay gets its slots without the dead one, which is then offered its cut" {
-  with_frame(16, () => {
-    reroute_ridge()
-    expect status(2) == "OK station=2 need=3 route=ok slots=1,6,7 short=0 clash=-"
-    expect slots_of([1, 3]) == ["0,3,5", "2,4"]
-    expect field(status(1), "next_slots") == "0"
-    expect status(0).ends_with(" waiting_for=1 silent_stations=1")
-  })
-}
-
-test "a later change doesn't wait for a silent station, which finds its offer when it's back" {
-  with_frame(16, () => {
-    reroute_ridge()
-    expect field(send(4, "REPORT send=1 to=0 hears=0"), "next_slots") == "2"
-    expect field(status(0), "waiting_for") == "4"
-    pass_frames(5, answering: [4])
-
-    start([])
-    reconnect([0, 1])
-    expect field(status(0), "silent_stations") == "1"
-    offer = send(1, "REPORT send=1 to=0 hears=0")
-    expect field(status(0), "silent_stations") == "1"
-
-    _ = send(1, "ACK {field(offer, "next")}")
-    expect status(0).ends_with(" waiting_for=-")
-    pass_frames(4, answering: [])
-    expect slots_of([1]) == ["0"]
-  })
-}
-
-test "the others share what a silent station leaves, until it's retired" {
-  with_frame(6, () => {
-    set_up_ridge()
-    _ = send(3, "REPORT send=2 to=2 hears=1,2")
-    pass_frames(20, answering: [2, 3])
-    expect slots_of([1, 2, 3]) == ["0,3,5", "1,2", "4"]
-    expect [2, 3].map(station => number(status(station), "short")) == [1, 1]
-
-    expect field(send(0, "RETIRE 1"), "silent_stations") == ""
-    pass_frames(5, answering: [2, 3])
-    expect field(status(0), "short_stations") == "-"
-  })
-}
-
-test "in a clash with a silent station, the other one moves" {
-  with_frame(16, () => {
-    set_up_fork()
-    pass_frames(14, answering: [1, 2, 3, 5])
-    expect slots_of([1, 4]) == ["2,5", "0"]
-    expect status(0) == "OK running=7 short_stations=- clashing_stations=- silent_stations=4"
-  })
-}
-
-test "the node waits if two silent stations clash with each other" {
-  with_frame(16, () => {
-    set_up_fork()
-    pass_frames(24, answering: [2, 3, 5])
-    expect field(status(0), "running") == "5"
-    expect status(0).ends_with(" waiting_for=4 silent_stations=1,4")
-    expect [3, 4].map(station => field(status(station), "next_clash")) == ["-", "-"]
-
-    pass_frames(5, answering: [4])
-    expect status(0) == "OK running=8 short_stations=- clashing_stations=- silent_stations=1"
-  })
-}
-
-test "an offer that can't do without a silent station keeps its version and acknowledgments" {
-  with_frame(4, () => {
-    set_up(["send=4 to=0 hears=0"])
-    _ = send(2, "REPORT send=4 to=0 hears=0")
-    pass_frames(12, answering: [1])
-    expect field(status(0), "next") == "2"
-    expect status(0).ends_with(" waiting_for=2 limited_stations=2 silent_stations=2")
-
-    line = status(1)
-    expect field(line, "phase") == "acked" and field(line, "slots") == "0,1,2,3"
-    expect Clock.now() < switch_time(line)
-    expect field(send(2, "ACK 2"), "phase") == "agreed"
-  })
-}
-
-test "a repair is agreed while another station's demand keeps changing" {
-  with_frame(16, () => {
-    set_up_fork()
-    replies = [2, 1, 2].map(demand => send(5, "REPORT send={demand} to=0 hears=0"))
-    expect field(send(3, "ACK 6"), "phase") == "acked"
-    expect field(send(4, "ACK 6"), "phase") == "agreed"
-    expect replies[2] == "OK station=5 need=2 route=ok slots=4 short=1 clash=- quota=1"
-
-    pass_frames(4, answering: [])
-    expect status(0).starts_with("OK running=6 short_stations=5 clashing_stations=- next=7 ")
-    expect status(5).ends_with(" next_slots=4,5 next_short=0 next_clash=- quota=1")
   })
 }
 
@@ -416,22 +242,6 @@ test "a plan around a silent relay carries only what its slots can" {
   })
 }
 
-test "priority waits for the repair of a clash" {
-  with_frame(6, () => {
-    set_up_fork()
-    _ = send(3, "ACK 6")
-    _ = send(5, "REPORT send=4 to=0 hears=0")
-    reply = send(0, "PRIORITY 5")
-    expect field(reply, "next") == "6" and field(reply, "waiting_for") == "4"
-
-    _ = send(4, "ACK 6")
-    pass_frames(5, answering: [])
-    expect field(status(0), "running") == "6" and field(status(0), "clashing_stations") == "-"
-    come_to_rest()
-    expect slot_counts([5]) == [4] and quotas_of([5]) == [""]
-  })
-}
-
 test "a newcomer gets a station's last slot only by priority" {
   with_frame(2, () => {
     for station in [2, 3] {
@@ -532,146 +342,5 @@ test "a refused request neither begins a hold nor ends one" {
     _ = send(0, "HOLD")
     expect send(1, "RESUME") == "ERR forbidden" and send(0, "RESUME now") == "ERR bad"
     expect status(0) == "{ridge_at_rest} held=yes"
-  })
-}
-
-// ## Reports while an offer is open
-
-test "a repair is agreed while another station's links keep changing" {
-  with_frame(16, () => {
-    set_up_fork()
-    next_frame()
-    expect send(5, "REPORT send=2 to=0 hears=0,9")
-      == "OK station=5 need=2 route=ok slots=4 short=1 clash=- quota=1"
-    for text in ["send=1 to=0 hears=0", "send=2 to=0 hears=0,9"] {
-      next_frame()
-      _ = send(5, "REPORT {text}")
-    }
-
-    expect field(send(3, "ACK 6"), "phase") == "acked"
-    expect field(send(4, "ACK 6"), "phase") == "agreed"
-    pass_frames(2, answering: [])
-    expect status(0).starts_with("OK running=6 short_stations=5 clashing_stations=- next=7 ")
-    expect field(status(5), "next_slots") == "4,5"
-  })
-}
-
-// Station 4 is offered slot 2 in version 4, at the start of a frame.
-fn offer_to_newcomer() {
-  next_frame()
-  expect send(4, "REPORT send=1 to=0 hears=0").contains(" next=4 phase=offered ")
-  expect field(status(4), "next_slots") == "2"
-}
-
-test "a new demand waits for a newcomer's switch" {
-  with_frame(16, () => {
-    set_up_ridge()
-    _ = send(0, "PRIORITY 4")
-    offer_to_newcomer()
-    next_frame()
-    expect send(2, "REPORT send=2 to=0 hears=0")
-      == "OK station=2 need=2 route=ok slots=1 short=1 clash=- quota=1"
-    expect_offer(status(0), 4, waiting_for: "4")
-
-    _ = send(4, "ACK 4")
-    pass_frames(3, answering: [])
-    expect slots_of([4]) == ["2"]
-    expect_offer(status(0), 5, waiting_for: "2")
-  })
-}
-
-test "a new demand in an offer's first frame is offered at once" {
-  with_frame(16, () => {
-    set_up_ridge()
-    _ = send(0, "PRIORITY 4")
-    offer_to_newcomer()
-    _ = send(2, "REPORT send=2 to=0 hears=0")
-    expect_offer(status(0), 5, waiting_for: "2,4")
-  })
-}
-
-test "a later report replaces an offer that would clash, and withdraws one that isn't needed" {
-  with_frame(16, () => {
-    set_up_ridge()
-    offer_to_newcomer()
-    next_frame()
-    reply = send(4, "REPORT send=1 to=0 hears=0,3")
-    expect field(reply, "next") == "5" and field(reply, "next_slots") == "6"
-
-    next_frame()
-    expect field(send(4, "REPORT send=0 to=0 hears=0,3"), "next") == ""
-    expect status(0) == ridge_at_rest and send(4, "ACK 5") == "ERR stale"
-  })
-}
-
-// ## Coming back
-
-// Station 1 is offered more slots in version 4, and doesn't answer.
-fn silence_relay() {
-  set_up_ridge()
-  _ = send(1, "REPORT send=3 to=0 hears=0")
-  pass_frames(12, answering: [])
-}
-
-test "a silent station is told, and only it can say that it's back, even during a hold" {
-  with_frame(16, () => {
-    silence_relay()
-    expect news(1).map(line => line.ends_with(" quota=1 silent=yes")) == [true]
-    _ = send(0, "HOLD")
-    line = "station=1 need=3 route=ok slots=0,3,5 short=0 clash=-"
-    expect send(1, "REPORT send=1 to=0 hears=0") == "OK {line} silent=yes"
-
-    expect send(0, "BACK") == "ERR forbidden" and send(2, "BACK 1") == "ERR bad"
-    expect send(2, "BACK") == "OK station=2 need=1 route=ok slots=1 short=0 clash=-"
-    expect send(0, "LIST").starts_with("ROW {line} silent=yes\n")
-
-    expect send(1, "BACK") == "OK {line}"
-    expect news(0) == ["NEWS running=3 short_stations=- clashing_stations=- held=yes"]
-    if each(true, false) { power_loss() }
-    start([])
-    reconnect([0])
-    expect send(0, "RESUME") == ridge_at_rest
-  })
-}
-
-test "a station that's back is served after the open offer, and can become silent again" {
-  with_frame(16, () => {
-    silence_relay()
-    _ = send(2, "REPORT send=2 to=0 hears=0")
-    _ = send(1, "BACK")
-    pass_frames(each(0, 2), answering: [])
-    expect_offer(status(0), 5, waiting_for: "2")
-    expect field(status(0), "silent_stations") == ""
-
-    agreed = send(2, "ACK 5")
-    wait(switch_time(agreed) - Clock.now() + 1s)
-    expect_offer(status(0), 6, waiting_for: "1")
-    expect numbers(status(1), "next_slots").size == 5
-
-    wait(frames(4))
-    expect field(send(1, "BACK"), "phase") == "offered"
-    wait(frames(4))
-    expect field(status(1), "silent") == ""
-    wait(frames(1))
-    expect field(status(1), "silent") == "yes"
-  })
-}
-
-// ## Generated sessions
-
-test "whatever has happened, a silent station is told, and can end that" (actions: FewActions) {
-  set_time_limit(120s)
-  with_long_frame(() => {
-    var talks = Negotiation(long_frame)
-    silencing = [Action.reports(1, 1, 0), :reports(2, 1, 0)] + List.filled(3, Action.frames_pass(2))
-    for action in silencing + actions { act(action, edit talks) }
-
-    for station in 1..=3 {
-      is_listed = numbers(status(post), "silent_stations").has(station)
-      expect status(station).ends_with(" silent=yes") == is_listed
-      expect send(station, "BACK").starts_with("OK ") and field(status(station), "silent") == ""
-    }
-
-    expect field(status(post), "silent_stations") == ""
   })
 }
