@@ -1,5 +1,4 @@
 // What the node does while its disk is full or slow, and when a save is cut short.
-// ## Requests
 import server/scenarios { checkpoint, set_disk_fault, start, wait }
 import ../fields { field, number, numbers }
 import ../negotiation { Negotiation }
@@ -12,6 +11,8 @@ import ./sessions { act, Action, expect_same_statuses, FewActions }
 import ./setups { offer_half, offer_to_two, set_up, set_up_fork, start_two }
 
 with scenarios
+
+// ## Requests
 
 test "a report that can't be saved isn't confirmed" {
   with_server(() => {

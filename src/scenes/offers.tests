@@ -1,5 +1,4 @@
 // How an offer becomes a switch, and what later reports do to it.
-// ## From an offer to a switch
 import server/scenarios { wait }
 import ../fields { field }
 import ./node {
@@ -9,6 +8,8 @@ import ./node {
 import ./setups { offer_half, offer_to_two, ridge_at_rest, set_up_fork, set_up_ridge, start_two }
 
 with scenarios
+
+// ## From an offer to a switch
 
 test "a schedule starts at its frame, once both stations have acknowledged it" {
   with_server(() => {

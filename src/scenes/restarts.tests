@@ -1,5 +1,4 @@
 // What outlasts a restart, and what the node makes of its own downtime or a clock that's set back.
-// ## What is kept
 import server/scenarios { power_loss, set_disk_fault, start, wait }
 import ../fields { field, numbers }
 import ../frame { Frame }
@@ -14,6 +13,8 @@ import ./sessions { act, Action, FewActions }
 import ./setups { offer_to_two, set_up_fork, set_up_ridge, start_two }
 
 with scenarios
+
+// ## What is kept
 
 test "an acknowledgment and an agreement each survive a power failure" {
   with_server(() => {

@@ -1,8 +1,9 @@
 // The hillsides that tests on several subjects start from.
-// ## In the short frame
 import server/scenarios { wait }
 import ../fields { field }
 import ./node { pass_frames, send, short_frames, sign_in, slots_of, status }
+
+// ## In the short frame
 
 // Stations 1 and 2 are far apart, and each has been offered slot 0 in version 2.
 pub fn offer_to_two() {

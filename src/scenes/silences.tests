@@ -1,5 +1,4 @@
 // How the node goes ahead without a silent station, and how that station comes back.
-// ## Going ahead
 import server/scenarios { power_loss, start, wait }
 import ../fields { field, number, numbers }
 import ../negotiation { Negotiation }
@@ -12,6 +11,8 @@ import ./sessions { act, Action, FewActions }
 import ./setups { ridge_at_rest, set_up, set_up_fork, set_up_ridge }
 
 with scenarios
+
+// ## Going ahead
 
 // Relay 1 dies, and station 3 forwards to relay 2 instead.
 fn reroute_ridge() {
