@@ -1,8 +1,10 @@
 // Connections, tokens, and starting and stopping. The server's other tests are in scenes/.
 import server/scenarios { checkpoint, send_sigterm, start, wait, write_bytes }
 import ./fields { field }
-import ./scenes/node { exchange, news, send, short_frames, sign_in, status, token, with_server }
-import ./scenes/setups { offer_to_two, start_two }
+import ./scenes/node {
+  exchange, news, send, short_frames, sign_in, status, token, with_frame, with_server,
+}
+import ./scenes/setups { offer_to_two, set_up_ridge, start_two }
 
 with scenarios
 
@@ -32,6 +34,19 @@ test "a station is sent each change to its status, and nothing else" {
     expect news(1) == ["NEWS station=1 need=1 route=broken slots=0 short=0 clash=- quota=0"]
     expect news(2) == ["NEWS station=2 need=1 route=broken slots=1 short=0 clash=- quota=0"]
     expect news(3) == []
+  })
+}
+
+test "a loosely spaced report is answered, and is news only on the station's other connection" {
+  with_frame(16, () => {
+    set_up_ridge()
+    _ = send(0, "HOLD")
+    _ = write_bytes("second", "HELLO {token(2)}\n", 1s)
+
+    line = "station=2 need=2 route=ok slots=1 short=1 clash=- quota=1"
+    expect exchange(2, " REPORT  send=2 to=0 hears=0,0\r\n") == ["OK {line}"]
+    expect write_bytes("second", "", 1s).bytes().utf8_lossy() == "NEWS {line}\n"
+    expect news(2) == []
   })
 }
 
@@ -69,6 +84,18 @@ test "nothing is run for a caller without a token, or after a line that isn't a 
     expect reply.is_closed()
     sign_in([1])
     expect field(status(1), "route") == "unreported"
+  })
+}
+
+test "a caller has 30 seconds to sign in, and a station may then stay quiet" {
+  with_server(() => {
+    sign_in([1])
+    expect not write_bytes("stranger", "", 29s).is_closed()
+    reply = write_bytes("stranger", "", 2s)
+    expect reply.is_closed() and reply.bytes().is_empty()
+
+    wait(5s)
+    expect status(1) == "OK station=1 need=0 route=unreported slots=- short=0 clash=-"
   })
 }
 

@@ -56,6 +56,27 @@ test "a node that can't save its start still answers a request that changes noth
   })
 }
 
+test "frames in which the node can't save count toward a silence" {
+  with_frame(16, () => {
+    set_up_fork()
+    set_disk_fault(:full)
+    expect send(3, "ACK 6") == "ERR down"
+    wait(frames(12))
+    expect field(status(0), "next") == "6" and field(status(0), "silent_stations") == ""
+
+    set_disk_fault(:ok)
+    wait(1m)
+    expect_offer(status(0), 7, waiting_for: "1,2")
+    expect field(status(0), "silent_stations") == "3,4"
+    reconnect([3])
+    expect send(3, "ACK 6") == "ERR stale"
+
+    for station in [3, 4] { _ = send(station, "BACK") }
+    expect_offer(status(0), 7, waiting_for: "1,2")
+    expect field(status(0), "silent_stations") == ""
+  })
+}
+
 // ## A switch that can't be saved
 
 // In version 3, priority station 3 is to get three of the four slots. Returns when that begins.

@@ -58,6 +58,19 @@ test "a hold doesn't fix the frame, and is kept in a new one" {
   })
 }
 
+test "a report that's retired before any offer doesn't fix the frame" {
+  with_frame(16, () => {
+    for request in ["HOLD", "PRIORITY 1,2", "HEARS 1,2"] { _ = send(0, request) }
+    _ = send(1, "REPORT send=1 to=0 hears=0")
+    _ = send(0, "RETIRE 1")
+
+    start(arguments(32))
+    reconnect([0])
+    expect status(0)
+      == "OK running=0 short_stations=- clashing_stations=- priority_stations=2 held=yes"
+  })
+}
+
 test "only a station's report or an offer fixes the frame" (actions: FewActions) {
   set_time_limit(120s)
   with_long_frame(() => {

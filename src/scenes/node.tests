@@ -115,6 +115,9 @@ pub fn switch_time(line: Str, frame_length: Duration = usual_length) -> Moment {
   Moment.epoch() + frame_length * number(line, "from")
 }
 
+// Waits until just after the switch that the line shows, in the usual frame.
+pub fn wait_for_switch(line: Str) { wait(switch_time(line) - Clock.now() + 1s) }
+
 // Waits until just after the next of the usual frames has begun.
 pub fn next_frame() { wait(usual_frame(1).time_left(Clock.now()) + 10ms) }
 

@@ -3,9 +3,11 @@ import server/scenarios { wait }
 import ../fields { field }
 import ./node {
   come_to_rest, expect_offer, news, next_frame, pass_frames, quotas_of, send, short_frames, sign_in,
-  slot_counts, slots_of, status, switch_time, with_frame, with_server,
+  slot_counts, slots_of, status, switch_time, wait_for_switch, with_frame, with_server,
 }
-import ./setups { offer_half, offer_to_two, ridge_at_rest, set_up_fork, set_up_ridge, start_two }
+import ./setups {
+  offer_half, offer_to_two, ridge_at_rest, set_up, set_up_fork, set_up_ridge, start_two,
+}
 
 with scenarios
 
@@ -167,5 +169,53 @@ test "a later report replaces an offer that would clash, and withdraws one that 
     next_frame()
     expect field(send(4, "REPORT send=0 to=0 hears=0,3"), "next") == ""
     expect status(0) == ridge_at_rest and send(4, "ACK 5") == "ERR stale"
+  })
+}
+
+test "a station has to acknowledge slots that it no longer wants, and they're taken back later" {
+  with_frame(16, () => {
+    set_up_ridge()
+    next_frame()
+    _ = send(2, "REPORT send=2 to=0 hears=0")
+    _ = send(4, "REPORT send=1 to=0 hears=0")
+    expect_offer(status(0), 5, waiting_for: "2,4")
+
+    next_frame()
+    reply = send(2, "REPORT send=1 to=0 hears=0")
+    expect field(reply, "next") == "5" and field(reply, "next_slots") == "1,6"
+
+    _ = send(2, "ACK 5")
+    wait_for_switch(send(4, "ACK 5"))
+    expect ["slots", "next", "next_slots"].map(name => field(status(2), name)) == ["1,6", "6", "1"]
+    expect_offer(status(0), 6, waiting_for: "2")
+  })
+}
+
+test "a later priority list waits for the open offer's switch" {
+  with_frame(4, () => {
+    set_up(["send=4 to=0 hears=0"])
+    next_frame()
+    _ = send(2, "REPORT send=4 to=0 hears=0")
+    _ = send(1, "ACK 2")
+    next_frame()
+    expect_offer(send(0, "PRIORITY 2"), 2, waiting_for: "2")
+
+    wait_for_switch(send(2, "ACK 2"))
+    expect ["slots", "next", "next_slots", "quota"].map(name => field(status(2), name))
+      == ["0,1", "3", "0,1,2,3", "2"]
+    expect_offer(status(0), 3, waiting_for: "1,2")
+  })
+}
+
+test "whom the post hears replaces an older offer only if that would now clash" {
+  with_frame(16, () => {
+    set_up_ridge()
+    offer_to_newcomer()
+    next_frame()
+    expect field(send(0, "HEARS 1,2,4"), "next") == "4"
+
+    next_frame()
+    _ = send(0, "HEARS 1,2,3,4")
+    expect field(status(4), "next") == "5" and field(status(4), "next_slots") == "6"
   })
 }

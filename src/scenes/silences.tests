@@ -5,7 +5,7 @@ import ../negotiation { Negotiation }
 import ../network { post }
 import ./node {
   expect_offer, frames, long_frame, news, pass_frames, reconnect, send, slots_of, status,
-  switch_time, with_frame, with_long_frame,
+  switch_time, wait_for_switch, with_frame, with_long_frame,
 }
 import ./sessions { act, Action, FewActions }
 import ./setups { ridge_at_rest, set_up, set_up_fork, set_up_ridge }
@@ -148,8 +148,7 @@ test "a station that's back is served after the open offer, and can become silen
     expect_offer(status(0), 5, waiting_for: "2")
     expect field(status(0), "silent_stations") == ""
 
-    agreed = send(2, "ACK 5")
-    wait(switch_time(agreed) - Clock.now() + 1s)
+    wait_for_switch(send(2, "ACK 5"))
     expect_offer(status(0), 6, waiting_for: "1")
     expect numbers(status(1), "next_slots").size == 5
 
@@ -159,6 +158,25 @@ test "a station that's back is served after the open offer, and can become silen
     expect field(status(1), "silent") == ""
     wait(frames(1))
     expect field(status(1), "silent") == "yes"
+  })
+}
+
+test "when one of two silent stations that clash is back, the repair goes around the other" {
+  with_frame(16, () => {
+    set_up_fork()
+    pass_frames(24, answering: [2, 3, 5])
+    expect_offer(status(0), 8, waiting_for: "4")
+    expect field(status(0), "silent_stations") == "1,4"
+
+    _ = send(1, "BACK")
+    wait(frames(2))
+    expect_offer(status(0), 9, waiting_for: "1,3")
+    expect field(status(0), "silent_stations") == "4"
+
+    _ = send(1, "ACK 9")
+    wait_for_switch(send(3, "ACK 9"))
+    expect status(0) == "OK running=9 short_stations=- clashing_stations=- silent_stations=4"
+    expect slots_of([1, 4]) == ["2,5", "0"]
   })
 }
 
