@@ -6,21 +6,13 @@ import server/store
 import ./frame { Frame, FrameNumber }
 import ./network { Network, post, Report, Station, station_count }
 import ./planner
+import ./proposal { agreement_notice, offer_notice, Proposal }
 import ./schedule {
   fits_frame, is_clash_free, is_clash_free_among, same_links_same_clashes, Schedule,
 }
 import ./silence { Silence }
 
-const offer_notice = 4      // An offer is for this many frames ahead.
-const agreement_notice = 2  // This leaves at least one whole frame to hear that it's agreed.
-
-pub data Proposal {
-  version: Int,
-  schedule: Schedule,
-  from: FrameNumber,
-  acknowledged: Set<Station> = Set(),
-  is_agreed: Bool = false,
-}
+part negotiation/specs
 
 pub type Negotiation {
   pub readonly frame: Frame = Frame {},
@@ -83,121 +75,6 @@ pub type Negotiation {
   }
 
 pub Negotiation is store.Row
-
-spec fn keeps_agreement(before: Negotiation, after: Negotiation) -> Bool {
-  if before.next is some(was) and was.is_agreed { after.next == before.next }
-}
-
-spec fn adds_no_acknowledgment(before: Negotiation, after: Negotiation) -> Bool {
-  every station in 0..station_count {
-    if after.has_acknowledgment(station) {
-      before.has_acknowledgment(station) and after.last_version == before.last_version
-    }
-  }
-}
-
-spec fn keeps_acknowledgments(before: Negotiation, after: Negotiation) -> Bool {
-  if before.next is some(was) and after.next is some(next) and next.version == was.version {
-    every station in was.acknowledged { next.acknowledged.has(station) }
-  }
-}
-
-spec fn Negotiation.has_acknowledgment(self, station: Station) -> Bool {
-  @next is some(next) and next.acknowledged.has(station)
-}
-
-// A version always means the same slots, and its frame is never brought forward.
-spec fn keeps_its_word(before: Negotiation, after: Negotiation) -> Bool {
-  after.last_version >= before.last_version
-    and if after.next is some(next) {
-      if before.next is some(was) and was.version == next.version {
-        next.schedule == was.schedule and next.from >= was.from
-      } else {
-        next.version > before.last_version and not next.is_agreed
-      }
-    }
-}
-
-// An offer has no clash when it's made, and gains none up to and including the step that agrees it.
-pub spec fn issues_no_clash(before: Negotiation, after: Negotiation) -> Bool {
-  if after.next is some(next) {
-    is_clash_free(after.network, next.schedule)
-      or (before.next is some(was)
-        and was.version == next.version
-        and (was.is_agreed or not is_clash_free(before.network, was.schedule)))
-  }
-}
-
-// An offer that waits for nobody, and yet isn't agreed, would never start.
-spec fn Negotiation.is_stuck(self) -> Bool {
-  @next is some(next) and not next.is_agreed and every station in 0..station_count {
-    @running.slots[station] == next.schedule.slots[station] or next.acknowledged.has(station)
-  }
-}
-
-// A clash in the running schedule, with nothing on its way and no hold to end, would last for good.
-spec fn Negotiation.ignores_clash(self) -> Bool {
-  @next is none and not @is_hold_requested and not is_clash_free(@network, @running)
-}
-
-// Nothing new is offered, and nobody becomes silent.
-spec fn stays_still(before: Negotiation, after: Negotiation) -> Bool {
-  after.last_version == before.last_version
-    and (before.next is not none or after.next is none)
-    and every station in after.silence.stations { before.silence.stations.has(station) }
-}
-
-// Whoever was silent still is, apart from the station that a change is for.
-spec fn keeps_silences(before: Negotiation, after: Negotiation, subject: Station?) -> Bool {
-  every station in before.silence.stations {
-    station == subject or after.silence.stations.has(station)
-  }
-}
-
-// A clash waits for a silent station, though no two silent stations clash with each other.
-spec fn Negotiation.blocks_repair(self) -> Bool {
-  @next is some(next)
-    and not is_clash_free(@network, @running)
-    and is_clash_free_among(@network, @running, @silence.stations)
-    and any station in @silence.stations { next.schedule.slots[station] != @running.slots[station] }
-}
-
-// That's only allowed until the plan that follows a station's return.
-spec fn Negotiation.leaves_repair_blocked(self) -> Bool {
-  @blocks_repair() and @silence.ended_in is none
-}
-
-// When an offer becomes agreed, a whole frame is still to pass before its switch, in which the
-// radios can hear of it. This doesn't name `agreement_notice`, so that a change to that is caught.
-spec fn gives_notice(before: Negotiation, after: Negotiation, now: FrameNumber) -> Bool {
-  if after.next is some(next) and next.is_agreed {
-    (before.next is some(was) and was.is_agreed and was.version == next.version)
-      or next.from > now + 1
-  }
-}
-
-// After an offer's first frame, its acknowledgments can't go stale, unless it has come to clash,
-// waits for a silent station or is withdrawn. Only in its first frame is an offer 4 frames ahead.
-spec fn spares_offer(before: Negotiation, after: Negotiation, now: FrameNumber) -> Bool {
-  if before.next is some(was)
-      and was.from < now + 4
-      and is_clash_free(after.network, was.schedule)
-      and every at in after.silence.stations {
-        was.schedule.slots[at] == before.running.slots[at]
-      } {
-    after.next == was or after.next is none
-  }
-}
-
-// From an offer's frame on, a radio that has acknowledged it stays off the slots that it's giving
-// up. So while the offer is open, that frame has to stay far enough away to hear more before it.
-spec fn Negotiation.keeps_radios_on_air(self, now: FrameNumber) -> Bool {
-  if @next is some(next) and not next.is_agreed and next.from <= now + 1 {
-    every station in next.acknowledged {
-      every slot in @running.slots[station] { next.schedule.slots[station].has(slot) }
-    }
-  }
-}
 
 pub fn Negotiation.new(frame: Frame) -> Negotiation { Negotiation { frame } }
 
@@ -340,18 +217,6 @@ pub fn Negotiation.retire(edit self, station: Station, now: FrameNumber) {
   @running.slots[station] = Set()
   if edit @next is some(next) { next.schedule.slots[station] = Set() }
   @revise(network, now, may_replace_firm: true)
-}
-
-spec fn keeps_other_reports(before: Network, after: Network, station: Station) -> Bool {
-  every other in 0..station_count {
-    other == station or after.reports.get(other) == before.reports.get(other)
-  }
-}
-
-spec fn is_same_for_others(before: Schedule, after: Schedule, station: Station) -> Bool {
-  every other in 0..station_count {
-    other == station or after.slots[other] == before.slots[other]
-  }
 }
 
 // Drops an open offer, and makes no other until `resume`. An agreed switch still goes ahead, since
@@ -532,39 +397,4 @@ fn Negotiation.waiting_for(self) -> Set<Station> {
   }
 
   @next?.waiting_for(@running) else Set()
-}
-
-pub fn Proposal.waiting_for(self, running: Schedule) -> Set<Station> {
-  running.changed_by(@schedule).difference(@acknowledged)
-}
-
-// Whether the offer is too late for its frame, and a station that has acknowledged it would stop
-// using a slot then. Other offers keep their frame, which saves a write and news in each frame.
-fn Proposal.must_be_put_off(self, running: Schedule, now: FrameNumber) -> Bool {
-  not @is_agreed
-    and @from < now + agreement_notice
-    and @acknowledged.any(station => not @schedule.slots[station].has_all(running.slots[station]))
-}
-
-// A late acknowledgment puts the switch off, so that the others have time to hear of it.
-fn Proposal.agreed_if_complete(take self, running: Schedule, now: FrameNumber) -> Proposal {
-  claim identical(result, Proposal { ..old self, is_agreed: result.is_agreed, from: result.from })
-  claim result.from >= old @from
-  claim if result.is_agreed and not old @is_agreed {
-    result.from > now + 1 and every station in 0..station_count {
-      running.slots[station] == result.schedule.slots[station] or result.acknowledged.has(station)
-    }
-  }
-
-  claim result.is_agreed or any station in 0..station_count {
-    running.slots[station] != result.schedule.slots[station]
-      and not result.acknowledged.has(station)
-  }
-
-  waiting = @waiting_for(running)
-  for station in 0..station_count {
-    if waiting.has(station) { return self }
-  }
-
-  Proposal { ..self, is_agreed: true, from: max(@from, now + agreement_notice) }
 }

@@ -1,6 +1,7 @@
 // What each station is told about itself. README.md explains the fields.
-import ./negotiation { Negotiation, Proposal }
+import ./negotiation { Negotiation }
 import ./network { Network, post, Station, station_count }
+import ./proposal { Proposal }
 import ./quota
 import ./schedule { Schedule }
 import ./traffic
