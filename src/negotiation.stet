@@ -1,7 +1,7 @@
 // How one schedule gives way to the next. A schedule is offered, then agreed once every station
 // that it changes has acknowledged it, and it starts running at its frame. Only one is on its way
-// at a time. An offer can be replaced, though seldom after its first frame, but an agreement is
-// final. Nothing is offered during a hold.
+// at a time. An agreement is final, and negotiation/offer.stet has the rule for whether an offer
+// stays.
 import server/store
 import ./frame { Frame, FrameNumber }
 import ./network { Network, post, Report, Station, station_count }
@@ -12,7 +12,7 @@ import ./schedule {
 }
 import ./silence { Silence }
 
-part negotiation/specs
+part negotiation/offer, negotiation/specs
 
 pub type Negotiation {
   pub readonly frame: Frame = Frame {},
@@ -107,19 +107,10 @@ pub fn Negotiation.report(edit self, station: Station, report: Report, now: Fram
   if @network.reports.get(station) == report { return }
   var network = copy @network
   network.reports[station] = report
-
-  // A new demand waits for the switch, or one that kept changing could put a repair off for good.
-  if @next is not none
-      and @network.has_same_links(station, report)
-      and @running.has_clash(network) {
-    proof same_links_same_clashes(@network, network, @running, @silence.stations)
-    @network = network
-  } else {
-    @revise(network, now)
-  }
+  @revise(network, if @network.has_same_links(station, report) { :demand } else { :links }, now)
 }
 
-// Replaces the list of priority stations. Like a new demand, that waits for a repair's switch.
+// Replaces the list of priority stations.
 pub fn Negotiation.prioritize(edit self, stations: Set<Station>, now: FrameNumber) {
   claim @network.priority == stations
   claim identical(@network.reports, old @network.reports)
@@ -128,13 +119,7 @@ pub fn Negotiation.prioritize(edit self, stations: Set<Station>, now: FrameNumbe
   claim if old @next is some(was) and not is_clash_free(old @network, old @running) { @next == was }
 
   if @network.priority == stations { return }
-  network = Network { ..@network, priority: stations }
-  if @next is not none and @running.has_clash(network) {
-    proof same_links_same_clashes(@network, network, @running, @silence.stations)
-    @network = network
-  } else {
-    @revise(network, now)
-  }
+  @revise(Network { ..@network, priority: stations }, :demand, now)
 }
 
 // It's harmless to repeat this, as a station will if the reply is lost.
@@ -216,7 +201,7 @@ pub fn Negotiation.retire(edit self, station: Station, now: FrameNumber) {
   @silence.end(station, now)
   @running.slots[station] = Set()
   if edit @next is some(next) { next.schedule.slots[station] = Set() }
-  @revise(network, now, may_replace_firm: true)
+  @revise(network, :retirement, now)
 }
 
 // Drops an open offer, and makes no other until `resume`. An agreed switch still goes ahead, since
@@ -242,7 +227,7 @@ pub fn Negotiation.resume(edit self, now: FrameNumber) {
   if not @is_hold_requested { return }
   @is_hold_requested = false
   @silence.count(Set(), now)  // What was owed to the dropped offer no longer counts.
-  @revise(@network, now)
+  @revise(@network, :resume, now)
 }
 
 // Nobody could answer before the frame in which the node started, so the frames before a silence
@@ -296,96 +281,7 @@ pub fn Negotiation.advance(edit self, now: FrameNumber) {
     @running_version = next.version
   }
 
-  @revise(@network, now)
-}
-
-// Takes on the network, and makes, keeps, replaces or withdraws the offer to suit it.
-fn Negotiation.revise(
-  edit self,
-  take network: Network,
-  now: FrameNumber,
-  may_replace_firm: Bool = false,
-) {
-  claim may_replace_firm or spares_offer(old self, self, now)
-  claim if may_replace_firm { not @is_stuck() }
-  claim not @ignores_clash()
-  claim not @blocks_repair()
-  claim gives_notice(old self, self, now)
-
-  if @is_hold_requested or (@next is some(next) and next.is_agreed) {
-    @network = network
-    return
-  }
-
-  @silence.add_overdue(@waiting_for(), now)
-  (planned, fixed) = @plan(network)
-  changed = @running.changed_by(planned)
-  if changed.is_empty() {
-    @next = none
-  } else if not may_replace_firm and @next is some(offer) and @is_firm(offer, network, now) {
-    // What's new is offered after the switch.
-  } else if @next is some(offer) and @is_still_good(offer, network, changed, fixed) {
-    @next = offer.agreed_if_complete(@running, now)
-  } else {
-    @last_version += 1
-    @next = Proposal { version: @last_version, schedule: planned, from: now + offer_notice }
-    prove changed.has(changed.key_at(0))  // This is a station that the new offer waits for.
-    prove not @is_stuck()
-  }
-
-  @network = network
-  @silence.count(@waiting_for(), now)
-}
-
-// Returns the schedule to offer, and the stations that it was planned around. If there's no change
-// to make without the silent stations, it's planned with them, so one that's back finds its offer.
-fn Negotiation.plan(self, network: Network) -> (Schedule, Set<Station>) {
-  claim fits_frame(result.0, @frame.slot_count)
-  claim is_clash_free(network, result.0)
-  claim if not is_clash_free(network, @running)
-      and is_clash_free_among(network, @running, @silence.stations) {
-    every station in @silence.stations { result.0.slots[station] == @running.slots[station] }
-  }
-
-  silent = @silence.stations
-  if not silent.is_empty() and not @running.has_clash_among(network, silent) {
-    around = planner.plan(network, @frame.slot_count, @running, fixed: silent)
-    if around != @running { return (around, silent) }
-  }
-
-  (planner.plan(network, @frame.slot_count, @running), Set())
-}
-
-// After its first frame, an offer stands even if there's a better one, or a station whose reports
-// kept changing would keep it stale for good. It's never again as far ahead as when it was made.
-fn Negotiation.is_firm(self, offer: Proposal, network: Network, now: FrameNumber) -> Bool {
-  offer.from < now + offer_notice
-    and not offer.waiting_for(@running).has_any(@silence.stations)
-    and not offer.schedule.has_clash(network)
-}
-
-// An offer keeps its acknowledgments if the planner can't improve it, and it isn't waiting for a
-// station that a new offer would leave alone.
-fn Negotiation.is_still_good(
-  self,
-  offer: Proposal,
-  network: Network,
-  changed_by_new_offer: Set<Station>,
-  fixed: Set<Station>,
-) -> Bool {
-  proved require fits_frame(offer.schedule, @frame.slot_count)
-  claim if result { is_clash_free(network, offer.schedule) }
-  claim if result {
-    every station in 0..station_count {
-      @running.slots[station] == offer.schedule.slots[station]
-        or offer.acknowledged.has(station)
-        or changed_by_new_offer.has(station)
-    }
-  }
-
-  changed_by_new_offer.has_all(offer.waiting_for(@running))
-    and not offer.schedule.has_clash(network)
-    and not planner.can_improve(network, @frame.slot_count, @running, offer.schedule, fixed)
+  @revise(@network, :timer, now)
 }
 
 fn Negotiation.waiting_for(self) -> Set<Station> {

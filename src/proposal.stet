@@ -18,6 +18,9 @@ pub fn Proposal.waiting_for(self, running: Schedule) -> Set<Station> {
   running.changed_by(@schedule).difference(@acknowledged)
 }
 
+// An offer that's put off is never again as far ahead as when it was made.
+pub fn Proposal.is_past_first_frame(self, now: FrameNumber) -> Bool { @from < now + offer_notice }
+
 // Whether the offer is too late for its frame, and a station that has acknowledged it would stop
 // using a slot then. Other offers keep their frame, which saves a write and news in each frame.
 pub fn Proposal.must_be_put_off(self, running: Schedule, now: FrameNumber) -> Bool {

@@ -26,8 +26,9 @@ pub fn Silence.count_from(edit self, start: FrameNumber) {
   @owing_since = Map.of(@owing_since.entry_list(), entry => (entry.key, max(entry.value, start)))
 }
 
-pub fn Silence.add_overdue(edit self, waiting: Set<Station>, now: FrameNumber) {
-  @stations.add_all(waiting.filter(station => @is_overdue(station, now)))
+// Returns the silent stations, with those of `waiting` whose time has run out.
+pub fn Silence.with_overdue(self, waiting: Set<Station>, now: FrameNumber) -> Set<Station> {
+  @stations.union(waiting.filter(station => @is_overdue(station, now)))
 }
 
 // The frame in which the wait began isn't a whole one.
