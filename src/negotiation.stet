@@ -6,7 +6,7 @@ import server/store
 import ./frame { Frame, FrameNumber }
 import ./network { Network, post, Report, Station, station_count }
 import ./planner
-import ./proposal { agreement_notice, offer_notice, Proposal }
+import ./proposal { offer_notice, Proposal }
 import ./schedule {
   fits_frame, is_clash_free, is_clash_free_among, same_links_same_clashes, Schedule,
 }
@@ -155,7 +155,7 @@ pub fn Negotiation.acknowledge(edit self, station: Station, version: Int, now: F
   if next.is_agreed { return }
 
   next.acknowledged.add(station)
-  if next.must_be_put_off(@running, now) { next.from = now + agreement_notice }
+  next.put_off_if_late(@running, now)
   @next = next.agreed_if_complete(@running, now)
 }
 
@@ -239,26 +239,6 @@ pub fn Negotiation.note_start(edit self, start: FrameNumber) {
   @silence.count_from(start)
 }
 
-// A hold only begins once no switch is on its way.
-pub fn Negotiation.is_held(self) -> Bool { @is_hold_requested and @next is none }
-
-// Returns how things stand once the agreed switch is made, before anything new is offered.
-pub fn Negotiation.after_switch(self) -> Negotiation? {
-  next = try @next
-  if not next.is_agreed { return none }
-  Negotiation { ..self, running: next.schedule, running_version: next.version, next: none }
-}
-
-// Whether `advance` has anything to do. An offer can only be too far ahead if the clock has been
-// set back.
-pub fn Negotiation.is_due(self, now: FrameNumber) -> Bool {
-  next = @next else return false
-  if next.is_agreed { return next.from <= now }
-  next.from > now + offer_notice
-    or next.must_be_put_off(@running, now)
-    or @silence.is_due(@waiting_for(), now)
-}
-
 // Starts the agreed schedule once its frame has come, and makes the next offer if one is needed.
 // While an offer is open, it keeps that offer's frame the right distance ahead, and plans again
 // when a station has become silent or come back.
@@ -273,15 +253,41 @@ pub fn Negotiation.advance(edit self, now: FrameNumber) {
   }
 
   if not @is_due(now) { return }
-  if edit @next is some(offer) and not offer.is_agreed and offer.from <= now + offer_notice {
-    if offer.must_be_put_off(@running, now) { offer.from = now + agreement_notice }
+  if @after_switch() is some(switched) {
+    self = switched
+  } else if edit @next is some(offer) and not offer.is_too_far_ahead(now) {
+    offer.put_off_if_late(@running, now)
     if not @silence.is_due(@waiting_for(), now) { return }
-  } else if @next.take() is some(next) and next.is_agreed {
-    @running = next.schedule
-    @running_version = next.version
+  } else {
+    @next = none  // A fast clock made this offer, so it's made again for a nearer frame.
   }
 
   @revise(@network, :timer, now)
+}
+
+// A hold only begins once no switch is on its way.
+pub fn Negotiation.is_held(self) -> Bool { @is_hold_requested and @next is none }
+
+// Returns how things stand once the agreed switch is made, before anything new is offered.
+pub fn Negotiation.after_switch(self) -> Negotiation? {
+  next = try @next
+  if not next.is_agreed { return none }
+  Negotiation { ..self, running: next.schedule, running_version: next.version, next: none }
+}
+
+// Returns the agreed version, once its frame has begun. The radios then use it.
+pub fn Negotiation.due_switch(self, now: FrameNumber) -> Int? {
+  next = try @next
+  if next.is_agreed and next.from <= now { next.version } else { none }
+}
+
+// Whether `advance` has anything to do.
+pub fn Negotiation.is_due(self, now: FrameNumber) -> Bool {
+  next = @next else return false
+  if next.is_agreed { return @due_switch(now) is not none }
+  next.is_too_far_ahead(now)
+    or next.must_be_put_off(@running, now)
+    or @silence.is_due(@waiting_for(), now)
 }
 
 fn Negotiation.waiting_for(self) -> Set<Station> {

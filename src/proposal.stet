@@ -3,8 +3,8 @@ import ./frame { FrameNumber }
 import ./network { Station, station_count }
 import ./schedule { Schedule }
 
-pub const offer_notice = 4      // An offer is for this many frames ahead.
-pub const agreement_notice = 2  // This leaves at least one whole frame to hear that it's agreed.
+pub const offer_notice = 4  // An offer is for this many frames ahead.
+const agreement_notice = 2  // This leaves at least one whole frame to hear that it's agreed.
 
 pub data Proposal {
   version: Int,
@@ -21,12 +21,19 @@ pub fn Proposal.waiting_for(self, running: Schedule) -> Set<Station> {
 // An offer that's put off is never again as far ahead as when it was made.
 pub fn Proposal.is_past_first_frame(self, now: FrameNumber) -> Bool { @from < now + offer_notice }
 
+// This can only happen if the clock has been set back.
+pub fn Proposal.is_too_far_ahead(self, now: FrameNumber) -> Bool { @from > now + offer_notice }
+
 // Whether the offer is too late for its frame, and a station that has acknowledged it would stop
 // using a slot then. Other offers keep their frame, which saves a write and news in each frame.
 pub fn Proposal.must_be_put_off(self, running: Schedule, now: FrameNumber) -> Bool {
   not @is_agreed
     and @from < now + agreement_notice
     and @acknowledged.any(station => not @schedule.slots[station].has_all(running.slots[station]))
+}
+
+pub fn Proposal.put_off_if_late(edit self, running: Schedule, now: FrameNumber) {
+  if @must_be_put_off(running, now) { @from = now + agreement_notice }
 }
 
 // A late acknowledgment puts the switch off, so that the others have time to hear of it.

@@ -51,12 +51,7 @@ fn show_slow_switches() {
 // Returns the version that the radios have switched to, if the saved state hasn't.
 fn due_switch() -> Int? {
   saved = database.state()
-  next = try saved.negotiation.next
-  if next.is_agreed and next.from <= saved_frame().number_at(Clock.now()) {
-    next.version
-  } else {
-    none
-  }
+  saved.negotiation.due_switch(saved.negotiation.frame.number_at(Clock.now()))
 }
 
 fn saved_frame() -> Frame { database.state().negotiation.frame }
