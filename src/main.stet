@@ -66,20 +66,14 @@ fn read_tokens() -> config.Tokens {
   tokens
 }
 
-// The radios' slots and frame numbers would mean something else in another frame, so a station's
-// report or an offer fixes it.
 fn set_frame(frame: Frame) {
   saved = database.state().negotiation.frame
   if saved == frame { return }
-  state.change((talks, _) => {
-    if talks != talks.afresh(saved) {
-      fail config.exit_error(
-        2,
-        "this data is for --slots {saved.slot_count} --slot-ms {saved.slot_ms}",
-      )
-    }
-
-    talks = talks.afresh(frame)
+  state.change((talks, _) => talks.set_frame(frame) catch _ {
+    fail config.exit_error(
+      2,
+      "this data is for --slots {saved.slot_count} --slot-ms {saved.slot_ms}",
+    )
   })
 }
 

@@ -4,7 +4,7 @@
 // stays.
 import server/store
 import ./frame { Frame, FrameNumber }
-import ./network { Network, post, Report, Station, station_count }
+import ./network { Network, Report, Station, station_count }
 import ./planner
 import ./proposal { offer_notice, Proposal }
 import ./schedule {
@@ -78,12 +78,7 @@ pub Negotiation is store.Row
 
 pub fn Negotiation.new(frame: Frame) -> Negotiation { Negotiation { frame } }
 
-// Returns a new negotiation that has only what the post has said, which holds in any frame.
-pub fn Negotiation.afresh(self, frame: Frame) -> Negotiation {
-  var network = Network { priority: copy @network.priority }
-  if @network.reports.get(post) is some(heard) { network.reports[post] = heard }
-  Negotiation { frame, network, is_hold_requested: @is_hold_requested }
-}
+// ## Requests
 
 // The version that was acknowledged isn't the running one, or the one that's on its way.
 pub data Stale {}
@@ -230,6 +225,18 @@ pub fn Negotiation.resume(edit self, now: FrameNumber) {
   @revise(@network, :resume, now)
 }
 
+// ## Starts and the timer
+
+pub data FrameIsFixed {}
+
+// Keeps all that the post has said, which holds in any frame.
+pub fn Negotiation.set_frame(edit self, frame: Frame) {
+  claim if succeeds { identical(self, Negotiation { ..old self, frame }) }
+
+  if @is_frame_fixed() { fail FrameIsFixed {} }
+  @frame = frame
+}
+
 // Nobody could answer before the frame in which the node started, so the frames before a silence
 // are counted from there. It's harmless to repeat this.
 pub fn Negotiation.note_start(edit self, start: FrameNumber) {
@@ -263,6 +270,15 @@ pub fn Negotiation.advance(edit self, now: FrameNumber) {
   }
 
   @revise(@network, :timer, now)
+}
+
+// ## How things stand
+
+// The radios' slots and frame numbers would mean something else in another frame, so a station's
+// report or an offer fixes it.
+fn Negotiation.is_frame_fixed(self) -> Bool {
+  has_offered = @last_version != 0 or @next is not none or @running != Schedule {}
+  has_offered or @network.has_station_report()
 }
 
 // A hold only begins once no switch is on its way.

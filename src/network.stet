@@ -11,6 +11,12 @@ pub const post: Station = 0
 
 pub data Report { demand: Demand, next_hop: Station, hears: Set<Station> }
 
+// Whom the post hears is kept as its report, since the post is a hop like any other, and its links
+// are then found in the same way. It sends nothing, and as its own next hop it adds no link.
+pub fn Report.of_post(take hears: Set<Station>) -> Report {
+  Report { demand: 0, next_hop: post, hears }
+}
+
 pub data Network {
   reports: Map<Station, Report> = Map(),
   priority: Set<Station> = Set(),  // Their own packets come first. They needn't have reported.
@@ -19,6 +25,11 @@ pub data Network {
 pub fn Network.demand(self, station: Station) -> Demand { @reports.get(station)?.demand else 0 }
 
 pub fn Network.next_hop(self, station: Station) -> Station? { @reports.get(station)?.next_hop }
+
+// The post's report doesn't count.
+pub fn Network.has_station_report(self) -> Bool {
+  any station in 0..station_count { station != post and @reports.has(station) }
+}
 
 // Whether the report differs from the station's last one in its demand at most.
 pub fn Network.has_same_links(self, station: Station, report: Report) -> Bool {

@@ -121,9 +121,8 @@ fn carry_out(caller: Station, line: [u8]) -> Request {
   request.check(caller)
   match request {
     :report(report) => state.change((talks, now) => talks.report(caller, report, now))
-    :post_hears(hears) => state.change((talks, now) => {
-      talks.report(post, Report { demand: 0, next_hop: post, hears }, now)
-    })
+    :post_hears(hears) =>
+      state.change((talks, now) => talks.report(post, Report.of_post(hears), now))
     :acknowledge(version) if Memory.late_switch() is some(running) and version < running =>
       fail Refusal.stale
     :acknowledge(version) => state.change((talks, now) => {
