@@ -13,6 +13,7 @@ import ./frame { Frame, SlotMs }
 import ./memory { Memory }
 import ./negotiation { Negotiation }
 import ./network { post }
+import ./news
 import ./protocol
 import ./schedule { SlotCount }
 import ./state { database }
@@ -85,7 +86,7 @@ fn serve(address: net.Address, tokens: config.Tokens) {
     port => Console.line("listening on {address.line_with_port(port)}"),
     connection => talk.handle_connection(edit connection, tokens),
     talk.send_goodbye,
-    background: () => _ = tasks.all(timer.run, state.announce_saves),
+    background: () => _ = tasks.all(timer.run, news.announce_saves),
   )
   if not has_listened { tasks.quit(1) }
 }
@@ -100,7 +101,7 @@ fn main() {
   with saved_state.Store = database.open_in(folder, saved_state.Options {}),
       Memory = memory.new(started_at: Clock.now()) {
     set_frame(Frame { slot_count: options.slots, slot_ms: options.slot_ms })
-    state.prepare_statuses()
+    news.prepare_statuses()
     database.upkeep().run(() => serve(options.listen, tokens))
   }
 }

@@ -1,8 +1,5 @@
 // What the node has to know even while it can't save. A restart forgets it.
-import tasks
-
-// This is woken whenever a status may have changed.
-pub const news = tasks.Notify.new()
+import ./news
 
 pub shared port Memory = Unsaved { unsaved_start, note_save, late_switch, note_late_switch }
 
@@ -24,5 +21,5 @@ pub fn Unsaved.late_switch(self) -> Int? { @late_version }
 pub fn Unsaved.note_late_switch(edit self, version: Int) {
   if @late_version == version { return }
   @late_version = version
-  news.wake_all()
+  news.signal.wake_all()
 }

@@ -1,25 +1,20 @@
 // The saved state, and the one function that changes it.
-import tasks
 import server/rules
 import server/saved_state
 import server/store
 import ./frame { Frame, FrameNumber }
 import ./memory { Memory }
 import ./negotiation { issues_no_clash, Negotiation }
-import ./network { Station, station_count }
+import ./network { station_count }
+import ./news
 import ./promises
-import ./status
-
-type Lines = store.Table<Station, Text, store.Unsaved>
 
 pub type State {
   pub readonly negotiation: Negotiation = Negotiation(Frame {}),
 
-  // Each station's status line. They're made once for each change, and not by each connection.
-  statuses: Lines = store.Table(),
-
-  // While a switch is agreed, the lines for after it. They're ready in case it can't be saved.
-  switched_statuses: Lines = store.Table(),
+  // These aren't saved. They're here so that they change in the same step as the negotiation.
+  pub readonly statuses: news.Lines = store.Table(),
+  pub readonly switched_statuses: news.Lines = store.Table(),
 }
 
 pub State is store.Tables
@@ -27,10 +22,7 @@ pub State is store.Tables
 pub State is saved_state.Stored {
   fn add_to_change(before: State, edit after: State, edit _tx: saved_state.Tx) {
     if after.negotiation == before.negotiation and after.statuses.size() == station_count { return }
-    put_lines(edit after.statuses, after.negotiation)
-    if after.negotiation.after_switch() is some(switched) {
-      put_lines(edit after.switched_statuses, switched)
-    }
+    news.make_lines(after.negotiation, edit after.statuses, edit after.switched_statuses)
   }
 
   // Negotiation's claims are about its methods. These also cover a change that replaces it.
@@ -68,50 +60,6 @@ pub State is saved_state.Stored {
 }
 
 pub const database = saved_state.Database<State>.new()
-
-fn put_lines(edit lines: Lines, talks: Negotiation) {
-  for index, line in status.lines(talks) {
-    station = Station(index)
-    if lines.get(station) != line { lines.put(station, line) }
-  }
-}
-
-// Returns what the station is to be told now, which includes a switch that isn't saved yet.
-pub fn status_of(station: Station) -> Text {
-  saved = database.state()
-  talks = saved.negotiation
-  if talks.next is some(next) and next.version == Memory.late_switch() {
-    return saved.switched_statuses.get(station)
-      else status.lines(talks.after_switch() else panic("a late switch was agreed"))[station]
-  }
-
-  saved.statuses.get(station) else status.lines(talks)[station]
-}
-
-// Wakes `memory.news` after each save, until it's canceled.
-pub fn announce_saves() {
-  loop {
-    save = watch_for_save() catch e {
-      if tasks.sleep(1s) is not :woke { return }
-      Log.line("can't watch for saves: {e}")
-      memory.news.wake_all()
-      continue
-    }
-
-    memory.news.wake_all()
-    if not save.key.wait_until(forever, () => save.is_due()) { return }
-  }
-}
-
-fn watch_for_save() -> saved_state.Watch {
-  saved = database.state()
-  database.watch(state => state.negotiation != saved.negotiation)
-}
-
-// The statuses aren't saved, so after a start they're slow to read until some change has made them.
-pub fn prepare_statuses() {
-  change((_, _) => {}) catch e { Log.line("can't save changes yet: {e}") }
-}
 
 // Runs `apply` with the current frame's number, and returns once the change is on disk.
 pub fn change<E: Copy + Owned>(apply: pure fn(edit Negotiation, FrameNumber) fails E uses nothing) {

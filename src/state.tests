@@ -3,9 +3,9 @@
 import ./examples { report }
 
 type Event =
-  | reports(Station, demand: u8)
-  | acks(Station, version: Int)
-  | retires(Station)
+  | reports(network.Station, demand: u8)
+  | acks(network.Station, version: Int)
+  | retires(network.Station)
   | advances
   | holds
   | resumes

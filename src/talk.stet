@@ -7,6 +7,7 @@ import server/listener
 import ./memory { Memory }
 import ./negotiation { Negotiation }
 import ./network { post, Report, Station }
+import ./news
 import ./protocol { Refusal, Request }
 import ./state { database }
 
@@ -54,15 +55,15 @@ fn read_request(
   edit told: Text,
 ) -> List<u8> {
   loop {
-    status = state.status_of(caller)
+    status = news.status_of(caller)
     if status != told { connection.send("NEWS {status}\n") }
     told = status
 
     connection.mark_idle()
     return connection.read_line_or(
       max_line_size,
-      memory.news,
-      () => state.status_of(caller) != status,
+      news.signal,
+      () => news.status_of(caller) != status,
     ) else continue
   }
 }
@@ -144,11 +145,11 @@ fn reply_to(request: Request, caller: Station, edit told: Text) -> Text {
   var reply = ""
   if request is :list {
     for station in database.state().negotiation.network.known_stations() {
-      reply.add("ROW {state.status_of(station)}\n")
+      reply.add("ROW {news.status_of(station)}\n")
     }
   }
 
-  told = state.status_of(caller)
+  told = news.status_of(caller)
   reply + "OK {told}\n"
 }
 
