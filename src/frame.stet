@@ -22,6 +22,10 @@ pub fn Frame.time_left(self, time: Moment) -> Duration {
   Duration.from_ms(length - time.ms().floor_mod(length))
 }
 
+// How long to sleep while waiting for a frame. The date may be set at any time, so a long frame
+// isn't slept through.
+pub fn Frame.until_next_look(self, time: Moment) -> Duration { min(@time_left(time), 1s) }
+
 expect Frame {}.time_left(Moment.from_ms(16_000)) == 16s
 expect Frame {}.number_at(Moment.from_ms(15_999)) == 0
 expect Frame {}.number_at(Moment.from_ms(16_000)) == 1

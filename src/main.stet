@@ -10,7 +10,6 @@ import server/config
 import server/listener
 import server/saved_state
 import ./frame { Frame, SlotMs }
-import ./memory { Memory }
 import ./negotiation { Negotiation }
 import ./network { post }
 import ./news
@@ -19,6 +18,7 @@ import ./schedule { SlotCount }
 import ./state { database }
 import ./talk
 import ./timer
+import ./unsaved { Unsaved }
 
 // Nothing is reported, acknowledged or said to be back in a station's name, except on a connection
 // that signed in as that station. Only the post retires a station, says which come first, or begins
@@ -86,7 +86,7 @@ fn serve(address: net.Address, tokens: config.Tokens) {
     port => Console.line("listening on {address.line_with_port(port)}"),
     connection => talk.handle_connection(edit connection, tokens),
     talk.send_goodbye,
-    background: () => _ = tasks.all(timer.run, news.announce_saves),
+    background: () => _ = tasks.all(timer.run, unsaved.watch_switches, news.announce_saves),
   )
   if not has_listened { tasks.quit(1) }
 }
@@ -99,7 +99,7 @@ fn main() {
   tokens = read_tokens()
   folder: Path = options.data?.path() else "data"
   with saved_state.Store = database.open_in(folder, saved_state.Options {}),
-      Memory = memory.new(started_at: Clock.now()) {
+      Unsaved = unsaved.new(started_at: Clock.now()) {
     set_frame(Frame { slot_count: options.slots, slot_ms: options.slot_ms })
     news.prepare_statuses()
     database.upkeep().run(() => serve(options.listen, tokens))

@@ -246,6 +246,14 @@ pub fn Negotiation.note_start(edit self, start: FrameNumber) {
   @silence.count_from(start)
 }
 
+// Puts the counts back as they were before `note_start`.
+pub fn Negotiation.undo_start(edit self, take owing_since: Map<Station, FrameNumber>) {
+  claim identical(self, Negotiation { ..old self, silence: @silence })
+  claim identical(@silence.stations, old @silence.stations)
+
+  @silence.owing_since = owing_since
+}
+
 // Starts the agreed schedule once its frame has come, and makes the next offer if one is needed.
 // While an offer is open, it keeps that offer's frame the right distance ahead, and plans again
 // when a station has become silent or come back.

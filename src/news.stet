@@ -2,11 +2,11 @@
 import tasks
 import server/saved_state
 import server/store
-import ./memory { Memory }
 import ./negotiation { Negotiation }
 import ./network { Station }
 import ./state { database }
 import ./status
+import ./unsaved
 
 // This is woken whenever a status may have changed.
 pub const signal = tasks.Notify.new()
@@ -31,7 +31,7 @@ fn put_lines(edit lines: Lines, talks: Negotiation) {
 pub fn status_of(station: Station) -> Text {
   saved = database.state()
   talks = saved.negotiation
-  if talks.next is some(next) and next.version == Memory.late_switch() {
+  if unsaved.is_behind(talks) {
     return saved.switched_statuses.get(station)
       else status.lines(talks.after_switch() else panic("a late switch was agreed"))[station]
   }

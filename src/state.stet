@@ -3,11 +3,11 @@ import server/rules
 import server/saved_state
 import server/store
 import ./frame { Frame, FrameNumber }
-import ./memory { Memory }
 import ./negotiation { issues_no_clash, Negotiation }
 import ./network { station_count }
 import ./news
 import ./promises
+import ./unsaved { Unsaved }
 
 pub type State {
   pub readonly negotiation: Negotiation = Negotiation(Frame {}),
@@ -65,23 +65,14 @@ pub const database = saved_state.Database<State>.new()
 pub fn change<E: Copy + Owned>(apply: pure fn(edit Negotiation, FrameNumber) fails E uses nothing) {
   claim if succeeds { saved_state.Database.change returned _ }
 
-  // The node may start while it can't save, so its start waits for a change that has to be saved.
-  start = Memory.unsaved_start()
+  start = Unsaved.start()
   has_saved_start = database.change(rules.no_caller(), (state, tx) => {
-    frame = state.negotiation.frame
-    time = start else {
-      apply(edit state.negotiation, frame.number_at(tx.now))
-      return false
-    }
-
-    var talks = copy state.negotiation
-    talks.note_start(frame.number_at(time))
-    started = copy talks
-    apply(edit talks, frame.number_at(tx.now))
-    if talks == started { return false }
-    state.negotiation = talks
-    true
+    edit talks = state.negotiation
+    now = talks.frame.number_at(tx.now)
+    noted = if start is some(time) { unsaved.note_start(edit talks, time) } else { none }
+    apply(edit talks, now)
+    noted is some(pending) and pending.keep_if_changed(edit talks)
   })
 
-  if has_saved_start { Memory.note_save() }
+  if has_saved_start { Unsaved.forget_start() }
 }

@@ -1,11 +1,12 @@
 // A rule that allowed anything would be proved too. So these put one real negotiation in the place
 // of another, as a faulty caller of `change` could, and see which rule refuses it.
 import ./examples { report }
+import ./network { Station }
 
 type Event =
-  | reports(network.Station, demand: u8)
-  | acks(network.Station, version: Int)
-  | retires(network.Station)
+  | reports(Station, demand: u8)
+  | acks(Station, version: Int)
+  | retires(Station)
   | advances
   | holds
   | resumes

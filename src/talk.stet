@@ -4,12 +4,12 @@ import net
 import server/auth_throttle
 import server/config
 import server/listener
-import ./memory { Memory }
-import ./negotiation { Negotiation }
+import ./negotiation { Negotiation, Stale }
 import ./network { post, Report, Station }
 import ./news
 import ./protocol { Refusal, Request }
 import ./state { database }
+import ./unsaved
 
 const max_line_size = 2_048  // A report that names every station takes under half of this.
 
@@ -124,11 +124,7 @@ fn carry_out(caller: Station, line: [u8]) -> Request {
     :report(report) => state.change((talks, now) => talks.report(caller, report, now))
     :post_hears(hears) =>
       state.change((talks, now) => talks.report(post, Report.of_post(hears), now))
-    :acknowledge(version) if Memory.late_switch() is some(running) and version < running =>
-      fail Refusal.stale
-    :acknowledge(version) => state.change((talks, now) => {
-      talks.acknowledge(caller, version, now) catch _ { fail Refusal.stale }
-    })
+    :acknowledge(version) => acknowledge(caller, version) catch Stale(_) { fail Refusal.stale }
     :come_back => state.change((talks, now) => talks.come_back(caller, now))
     :prioritize(stations) => state.change((talks, now) => talks.prioritize(stations, now))
     :retire(station) => state.change((talks, now) => talks.retire(station, now))
@@ -138,6 +134,11 @@ fn carry_out(caller: Station, line: [u8]) -> Request {
   }
 
   request
+}
+
+fn acknowledge(caller: Station, version: Int) {
+  unsaved.refuse_if_replaced(version)
+  state.change((talks, now) => talks.acknowledge(caller, version, now))
 }
 
 // Returns the reply, which ends with the caller's status.

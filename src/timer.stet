@@ -1,26 +1,18 @@
 // Starts each agreed schedule when its frame comes, puts off an offer that's late, and goes ahead
-// without a station that has become silent. The radios make an agreed switch on time whether or not
-// the node can save it, so it's then shown without being saved.
+// without a station that has become silent.
 import tasks
-import ./frame { Frame }
-import ./memory { Memory }
 import ./state { database }
+import ./unsaved { Unsaved }
 
-// The date may be set at any time, so a long frame isn't slept through.
-const longest_sleep = 1s
+const retry_delay = 1s
 
-// A switch that's saved this soon is shown together with the offer that follows it.
-const longest_save = 250ms
-
-pub fn run() { _ = tasks.all(keep_advancing, show_slow_switches) }
-
-fn keep_advancing() {
+pub fn run() {
+  frame = database.state().negotiation.frame
   loop {
     has_failed = not advance_if_due()
-    if has_failed and due_switch() is some(version) { Memory.note_late_switch(version) }
-    if tasks.sleep(if has_failed { longest_sleep } else { until_next_look() }) is not :woke {
-      return
-    }
+    if has_failed { Unsaved.note_failure() }
+    delay = if has_failed { retry_delay } else { frame.until_next_look(Clock.now()) }
+    if tasks.sleep(delay) is not :woke { return }
   }
 }
 
@@ -35,25 +27,3 @@ fn advance_if_due() -> Bool {
 
   true
 }
-
-// This has a task of its own, since a save can take any length of time.
-fn show_slow_switches() {
-  loop {
-    if due_switch() is some(version) {
-      if tasks.sleep(min(saved_frame().length() / 2, longest_save)) is not :woke { return }
-      Memory.note_late_switch(version)
-    }
-
-    if tasks.sleep(until_next_look()) is not :woke { return }
-  }
-}
-
-// Returns the version that the radios have switched to, if the saved state hasn't.
-fn due_switch() -> Int? {
-  saved = database.state()
-  saved.negotiation.due_switch(saved.negotiation.frame.number_at(Clock.now()))
-}
-
-fn saved_frame() -> Frame { database.state().negotiation.frame }
-
-fn until_next_look() -> Duration { min(saved_frame().time_left(Clock.now()), longest_sleep) }
