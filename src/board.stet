@@ -84,9 +84,9 @@ pub fn Board.short_stations(self) -> List<Station> {
 }
 
 // The part of what it wants that a station would have with `count` slots. The numbers are small
-// enough that two of these compare as the exact fractions would. Going off the air counts as less
+// enough that two of these compare as the exact ratios would. Going off the air counts as less
 // than nothing, so that a station's last slot comes before a newcomer's first.
-pub fn Board.share(self, station: Station, count: Int) -> F64 {
+pub fn Board.fraction(self, station: Station, count: Int) -> F64 {
   if count == 0 and @on_air.has(station) { -1.0 } else { F64(count) / F64(@wants[station]) }
 }
 

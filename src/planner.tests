@@ -1,6 +1,7 @@
 import random
 import ./examples { chain, network_of, report, schedule_of }
 import ./quota
+import ./schedule { Slot }
 
 fn counts(schedule: Schedule, stations: Int) -> List<Int> {
   List.filled_by(stations, i => schedule.slots[i + 1].size)
