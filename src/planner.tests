@@ -104,26 +104,26 @@ test "a newcomer to a full frame moves only the station that has the most" {
   expect counts(planned, 3) == [2, 2, 2] and running.changed_by(planned) == Set.of([2, 3])
 }
 
-test "a fixed relay's own packet keeps its slot, so a newcomer behind it gets none" {
+test "a silent relay's own packet keeps its slot, so a newcomer behind it gets none" {
   running = schedule_of([(1, [0])])
   expect plan(chain([1, 1]), 8, running, Set.of([1])) == running
 }
 
-test "a fixed station keeps its spare slots, and the others share the rest" {
+test "a silent station keeps its spare slots, and the others share the rest" {
   star = network_of([(1, report(1, 0)), (2, report(4, 0)), (3, report(2, 0))])
   running = schedule_of([(1, [0, 1, 2]), (3, [3, 4])])
   planned = plan(star, 6, running, Set.of([1]))
   expect planned.slots[1] == running.slots[1] and counts(planned, 3) == [3, 1, 2]
 }
 
-test "a station gives way to a fixed one, even if that costs its last slot" {
-  (fixed, other) = each((1, 2), (2, 1))
+test "a station gives way to a silent one, even if that costs its last slot" {
+  (silent, other) = each((1, 2), (2, 1))
   star = network_of([(1, report(2, 0)), (2, report(2, 0))])
-  running = schedule_of([(fixed, [0, 1]), (other, [0])])
-  expect plan(star, 2, running, Set.of([fixed])) == schedule_of([(fixed, [0, 1])])
+  running = schedule_of([(silent, [0, 1]), (other, [0])])
+  expect plan(star, 2, running, Set.of([silent])) == schedule_of([(silent, [0, 1])])
 }
 
-test "the plan starts over around a fixed station, even though that one stays short" {
+test "the plan starts over around a silent station, even though that one stays short" {
   // This is the same line of rivals, with 3 in the middle. Stations 6 and 7 are far from it.
   line = network_of([
     (1, report(1, 11)),
@@ -197,17 +197,17 @@ fn expect_whole_routes_served(
   network: Network,
   slot_count: SlotCount,
   planned: Schedule,
-  fixed: Set<Station> = Set(),
+  silent: Set<Station> = Set(),
 ) {
   (quotas, rivals) = (quota.deal(network, planned), network.rivals())
   whole = network.reports.keys().filter(station => traffic.reaches_post(network, station))
   for source in whole {
-    expect fixed.has(source) or planned.slots[source].size == quotas.spent[source]
+    expect silent.has(source) or planned.slots[source].size == quotas.spent[source]
     if quotas.packets[source] == network.demand(source) { continue }
     route = traffic.route(network, source)
     expect route.any(hop => {
-      if fixed.has(hop) { return quotas.spent[hop] == planned.slots[hop].size }
-      near = rivals[hop].keys().filter(at => whole.has(at) or fixed.has(at)) + [hop]
+      if silent.has(hop) { return quotas.spent[hop] == planned.slots[hop].size }
+      near = rivals[hop].keys().filter(at => whole.has(at) or silent.has(at)) + [hop]
       slot_count - Set.of(near.flat_map(at => planned.slots[at].keys())).size < route.size
     })
   }
@@ -240,17 +240,17 @@ test "a station is short only for lack of room, and off the air only if it has t
   }
 }
 
-test "a plan around fixed stations leaves them alone, wastes no slot, and is at rest" (
+test "a plan around silent stations leaves them alone, wastes no slot, and is at rest" (
   first: List<Sample>,
   later: List<Sample>,
   slot_count: SmallFrame,
-  fixed: Set<Near>,
+  silent: Set<Near>,
 ) {
   var network = Network {}
   network.apply(first)
   running = plan(network, slot_count, Schedule {})
   network.apply(later)
-  stations: Set<Station> = Set.of(fixed.map(station => Station(station)))
+  stations: Set<Station> = Set.of(silent.map(station => Station(station)))
   if running.has_clash_among(network, stations) { return }
   planned = plan(network, slot_count, running, stations)
 

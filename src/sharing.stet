@@ -1,34 +1,89 @@
 // Shares out a frame that can't meet every need. Slots are given a whole route at a time, so that
 // no packet is sent only to die at a relay.
+import ./adjusting { adjust, meet_needs }
 import ./board { Board }
+import ./dealer { Dealer }
 import ./network { Network, Station, station_count }
-import ./quota { Quotas }
-import ./schedule { fits_frame, Schedule, Slot }
+import ./quota
+import ./schedule { fits_frame, Schedule }
 import ./traffic
 
+// `empty` is a board with no slots, on which just the silent stations are fixed.
+pub fn share(
+  network: Network,
+  empty: Board,
+  start: Schedule,
+  running: Schedule,
+  silent: Set<Station>,
+) -> Schedule {
+  proved require fits_frame(start, empty.slot_count)
+  claim fits_frame(result, empty.slot_count)
+
+  sharing = Sharing(network, running, silent)
+  dealt = sharing.deal_until_fair(empty, start)
+  if dealt == start { return dealt }
+
+  // A deal can move a station that ends up with as many slots as it had. So this also tries to
+  // reach the same numbers by small changes.
+  var board = copy empty
+  board.want_as_in(dealt)
+  nearer = meet_needs(board, start, Set()) else return dealt
+  if start.changed_by(nearer).size >= start.changed_by(dealt).size { return dealt }
+  sharing.deal_until_fair(empty, nearer)
+}
+
 // What stays the same while a plan is being made.
-pub type Sharing {
+type Sharing {
   network: Network,
   routes: List<List<Station>>,
   groups: List<List<Station>>,  // The priority stations that have packets, and then the others.
-  old_quotas: List<Size>,  // By the running schedule.
-  pub readonly served: Set<Station>,  // Those whose route is `ok`, and that aren't fixed.
+  old_quotas: List<Size>,       // By the running schedule.
+  on_air: Set<Station>,         // Also by the running schedule.
+  silent: Set<Station>,
+  served: Set<Station>,  // Those whose route is `ok`, and that aren't silent.
 }
 
-pub fn Sharing.new(network: Network, running: Schedule, fixed: Set<Station>) -> Sharing {
+fn Sharing.new(network: Network, running: Schedule, silent: Set<Station>) -> Sharing {
   whole = network.reports.keys().filter(station => traffic.reaches_post(network, station))
   Sharing {
     network,
     routes: traffic.routes(network),
     groups: [quota.sources(network, is_priority: true), quota.sources(network, is_priority: false)],
     old_quotas: quota.deal(network, running).packets,
-    served: Set.of(whole).difference(fixed),
+    on_air: running.on_air(),
+    silent,
+    served: Set.of(whole).difference(silent),
   }
+}
+
+// Deals the slots to whole routes, again and again until that makes the quotas no fairer. This
+// ends, since the rank keeps rising.
+fn Sharing.deal_until_fair(self, empty: Board, start: Schedule) -> Schedule {
+  proved require fits_frame(start, empty.slot_count)
+  claim fits_frame(result, empty.slot_count)
+
+  has_clash = start.has_clash_among(@network, @served.union(@silent))
+  var dealt = if has_clash or @trim(start) != start { @deal(empty, start) } else { start }
+  loop {
+    best = @share_leftovers(empty, dealt)
+    dealt = @deal(empty, best)
+    if @rank(dealt) <= @rank(best) { return best }
+  }
+}
+
+// Stations with broken routes share what the whole routes leave, in proportion to need.
+fn Sharing.share_leftovers(self, take board: Board, dealt: Schedule) -> Schedule {
+  proved require fits_frame(dealt, board.slot_count)
+  claim fits_frame(result, old board.slot_count)
+
+  for station in @served { board.fix(station, dealt.slots[station].size) }
+  board.on_air = @on_air
+  adjust(board, dealt).schedule
 }
 
 // Of two schedules, the one with the greater rank is the fairer. For the priority stations and then
 // the others, it has how many have kept a packet, and then their quotas, from the smallest up.
-pub fn Sharing.rank(self, schedule: Schedule) -> List<Size> {
+fn Sharing.rank(self, schedule: Schedule) -> List<Size> {
   packets = quota.deal(@network, schedule).packets
   @groups.flat_map(group => {
     kept: Size = group.count(source => @old_quotas[source] > 0 and packets[source] > 0)
@@ -37,7 +92,7 @@ pub fn Sharing.rank(self, schedule: Schedule) -> List<Size> {
 }
 
 // Returns the schedule without the served stations' slots that no quota would spend.
-pub fn Sharing.trim(self, take schedule: Schedule) -> Schedule {
+fn Sharing.trim(self, take schedule: Schedule) -> Schedule {
   claim every station in 0..station_count {
     every slot in result.slots[station] { (old schedule).slots[station].has(slot) }
   }
@@ -53,8 +108,8 @@ pub fn Sharing.trim(self, take schedule: Schedule) -> Schedule {
 }
 
 // Deals the served stations' slots again, keeping as close to `start` as it can. The other stations
-// are left as they were, but only the fixed ones are kept clear of.
-pub fn Sharing.deal(self, empty: Board, start: Schedule) -> Schedule {
+// are left as they were, but only the silent ones are kept clear of.
+fn Sharing.deal(self, empty: Board, start: Schedule) -> Schedule {
   proved require fits_frame(start, empty.slot_count)
   claim fits_frame(result, empty.slot_count)
 
@@ -76,118 +131,4 @@ pub fn Sharing.deal(self, empty: Board, start: Schedule) -> Schedule {
 
   // The quotas break their ties in another order, which can leave a slot unspent.
   @trim(dealt)
-}
-
-// A deal that's under way.
-type Dealer {
-  board: Board,  // It has the slots of the packets so far, and of the fixed stations.
-  quotas: Quotas = Quotas {},
-  start: Board,
-  start_slots: List<List<Slot>>,  // Each station's, in order.
-  start_quotas: List<Size>,
-}
-  claim every slots in @start_slots {
-    every slot in slots { slot < @board.slot_count }
-  }
-  claim every method { @board.slot_count == old @board.slot_count }
-
-fn Dealer.new(empty: Board, start: Schedule, take start_quotas: List<Size>) -> Dealer {
-  proved require fits_frame(start, empty.slot_count)
-  claim result.board.slot_count == empty.slot_count
-
-  start_slots = start.slots.map(slots => slots.keys().sorted())
-  var dealer = Dealer { board: empty, start: empty, start_slots, start_quotas }
-  dealer.board.give_all(start.only(empty.fixed))
-  dealer.start.give_all(start)
-  dealer
-}
-
-// Tries one more packet for each source that has `level` of them. Packets that already get through
-// go first, so a tie leaves slots where they are.
-fn Dealer.raise(edit self, routes: [List<Station>], sources: [Station], level: Int) {
-  for source in sources.sorted_by(at => @start_quotas[at] <= level) {
-    if @quotas.packets[source] != level or not @open_route(routes[source]) { continue }
-    @quotas.add(source, routes[source])
-  }
-}
-
-// A slot that was given or released, for undoing that.
-data Change { station: Station, slot: Slot, was_given: Bool }
-
-spec fn are_in_frame(changes: [Change], board: Board) -> Bool {
-  every change in changes { change.slot < board.slot_count }
-}
-
-// Finds one more slot at each hop, or changes nothing. It's most crowded near the post, so starting
-// there fails soonest.
-fn Dealer.open_route(edit self, route: [Station]) -> Bool {
-  var changes = List<Change>()
-  for station in reverse route {
-    invariant are_in_frame(changes, @board)
-
-    has_slot = if @board.fixed.has(station) {
-      @quotas.spent[station] < @board.held(station)
-    } else {
-      @gain_slot(station, edit changes)
-    }
-
-    if has_slot { continue }
-    for change in reverse changes {
-      if change.was_given {
-        @board.release(change.station, change.slot)
-      } else {
-        @board.give(change.station, change.slot)
-      }
-    }
-
-    return false
-  }
-
-  true
-}
-
-fn Dealer.gain_slot(edit self, station: Station, edit changes: List<Change>) -> Bool {
-  claim if are_in_frame(old changes, old @board) { are_in_frame(changes, @board) }
-
-  if @give_free_slot(station, edit changes) { return true }
-  slot = @easiest_to_clear(station) else return false
-
-  // These rivals share the slot, so they're far apart, and one's move can't block another's.
-  for rival in @board.holders_near(station, slot) {
-    if not @give_free_slot(rival, edit changes) { panic("each holder has room to move") }
-    @board.release(rival, slot)
-    changes.push(Change { station: rival, slot, was_given: false })
-  }
-
-  @give_free_slot(station, edit changes)
-}
-
-// A station gets its own slots back first, and then those that the fewest of its rivals had. It
-// takes its own from the end of the frame, and others from the start, so those are seldom missed.
-fn Dealer.give_free_slot(edit self, station: Station, edit changes: List<Change>) -> Bool {
-  claim if are_in_frame(old changes, old @board) { are_in_frame(changes, @board) }
-
-  if @board.free_counts[station] == 0 { return false }
-  own = @start_slots[station].last_where(slot => @board.is_free(station, slot))
-  slot = own else @board.least_used_free(station, @start)
-  @board.give(station, slot)
-  changes.push(Change { station, slot, was_given: true })
-  true
-}
-
-// Returns the slot with the fewest rivals in it, of those where each has a free one to move to.
-fn Dealer.easiest_to_clear(self, station: Station) -> Slot? {
-  claim if result is some(slot) { slot < @board.slot_count }
-
-  var movers: List<Int?> = List.filled(@board.slot_count, some(0))
-  for slot in @board.schedule.slots[station] { movers[slot] = none }
-  for rival in @board.rivals[station] {
-    can_move = @board.free_counts[rival] > 0 and not @board.fixed.has(rival)
-    for slot in @board.schedule.slots[rival] {
-      movers[slot] = if can_move { movers[slot].map(count => count + 1) } else { none }
-    }
-  }
-
-  easiest = try movers.find_min_by(count => count else station_count)
-  if movers[easiest] is none { none } else { Slot(easiest) }
 }

@@ -19,9 +19,9 @@ fn redraw(edit network: Network, edit rng: random.Rng, station: Station, hears_p
   if rng.below(4) == 0 { network.priority.add(station) }
 }
 
-// Spends the frame's slots in the ticket's order. In each tie, it starts with the stations that the
-// plan chose, and then expects that there's no room for the others. Returns how many slots are
-// left.
+// Spends the frame's slots in the order that README.md gives under "When the frame is full". In
+// each tie, it starts with the stations that the plan chose, and then expects that there's no room
+// for the others. Returns how many slots are left.
 fn spend_frame(network: Network, slot_count: SlotCount, had: [Size], planned: [Size]) -> Int {
   var left = Int(slot_count), dealt = List.filled(station_count, 0)
   whole = network.reports.keys().filter(at => traffic.reaches_post(network, at))

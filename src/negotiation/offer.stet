@@ -92,7 +92,7 @@ fn Negotiation.plan(self, network: Network, silent: Set<Station>) -> (Schedule, 
   }
 
   if not silent.is_empty() and not @running.has_clash_among(network, silent) {
-    around = planner.plan(network, @frame.slot_count, @running, fixed: silent)
+    around = planner.plan(network, @frame.slot_count, @running, silent)
     if around != @running { return (around, silent) }
   }
 
