@@ -64,15 +64,10 @@ type Hillside {
   running_version: Int = 0,
   offer: Offer? = none,
   newest_version: Int = 0,
-  gone_around: Set<Int> = Set(),  // These have been silent at some time since this offer was made.
   frames_owed: Map<Int, Int> = Map(),  // How many have begun since a station was first waited for.
   silent: Set<Int> = Set(),
   return_frame: Int? = none,  // When a silent station last came back.
-  // A demand or the priority list has changed since this repair's plan.
-  is_held_back: Bool = false,
-  left_out: Set<Int> = Set(),  // These needed nothing when this repair was planned.
-  is_outdated: Bool = false,   // This offer has had to stand through a later frame's report.
-  wants_hold: Bool = false,    // The post has sent HOLD, and no RESUME since.
+  wants_hold: Bool = false,   // The post has sent HOLD, and no RESUME since.
 }
 
 fn Hillside.new(slot_count: SmallFrame) -> Hillside {
@@ -84,34 +79,23 @@ fn Hillside.play(edit self, step: Step) {
   match step {
     :reports(station, demand, next_hop, hears) => {
       if station == next_hop or station == hears { return }
-      is_same = @told.get(station) is some(was) and was.next_hop == next_hop and was.hears == hears
-      repair = if is_same and @has_clash(@running) { @offer } else { none }
-      if repair is not none {
-        @is_held_back = true
-        @left_out.extend([1, 2, 3, 4, 5].filter(at => @need(at) == 0))
-      }
-
-      @told[station] = Told { demand, next_hop, hears }
+      change = @record(station, Told { demand, next_hop, hears })
       @talks.report(station, report(demand, next_hop, [hears]), @now)
-      @judge_report()
-      if repair is not none { expect @offer == repair }
+      @judge_change(change)
     }
     :changes_demand(station, demand) => {
       Told { next_hop, hears, .. } = @told.get(station) else return
       @play(:reports(station, demand, Peer(next_hop), Peer(hears)))
     }
     :post_hears(hears) => {
-      @told[0] = Told { demand: 0, next_hop: 0, hears }
+      change = @record(0, Told { demand: 0, next_hop: 0, hears })
       @talks.report(0, report(0, 0, if hears == 0 { [] } else { [hears] }), @now)
-      @judge_report()
+      @judge_change(change)
     }
     :prioritizes(stations) => {
-      repair = if @has_clash(@running) { @offer } else { none }
-      if repair is not none { @is_held_back = true }
-      @priority = Set.of(stations.map(station => Int(station)))
+      earlier = replace(edit @priority, Set.of(stations.map(station => Int(station))))
       @talks.prioritize(Set.of(stations.map(station => network.Station(station))), @now)
-      @judge_report()
-      if repair is not none { expect @offer == repair }
+      @judge_change(if @priority == earlier { :nothing } else { :demand })
     }
     :retires(station) => {
       @radios[station] = Radio {}  // The operator vouches that it's off the air.
@@ -121,7 +105,7 @@ fn Hillside.play(edit self, step: Step) {
       @silent.swap_remove(station)
       if edit @offer is some(offer) { offer.slots[station] = [] }
       @talks.retire(station, @now)
-      @judge()
+      @judge_change(:retirement)
     }
     :listens(station) => @radios[station].line = @lines[station]
     :acknowledges(station, does_arrive) => {
@@ -148,6 +132,17 @@ fn Hillside.play(edit self, step: Step) {
   }
 
   @expect_radios_in_their_slots()
+}
+
+// What a request has told the node that it didn't know. A priority list counts as a demand.
+type Change = nothing | demand | links | retirement
+
+fn Hillside.record(edit self, station: Int, told: Told) -> Change {
+  last = copy @told.get(station)
+  @told[station] = told
+  was = last else return :links
+  if was.next_hop != told.next_hop or was.hears != told.hears { return :links }
+  if was.demand == told.demand { :nothing } else { :demand }
 }
 
 fn Hillside.hold(edit self) {
@@ -211,23 +206,34 @@ fn Hillside.judge(edit self) {
   @frames_owed = Map.of(waiting, station => (station, @frames_owed.get(station) else 0))
   expect numbers(@lines[0], "silent_stations") == @silent.keys().sorted()
 
-  if waiting.any(station => @silent.has(station)) { @expect_nobody_held_up() }
+  @expect_nobody_held_up(waiting)
   @expect_silent_left_alone()
   @expect_true_lines()
   @expect_true_quotas()
   @expect_all_slots_usable()
 }
 
-// After its first frame, an offer outlasts a report or a priority list, unless it would now clash,
-// or it waits for a silent station, or nothing needs changing any more.
-fn Hillside.judge_report(edit self) {
-  was = copy @offer else return @judge()
-  waits_for_silent = @silent.any(at => was.slots[at] != @running[at])
-  if was.made_in == @now or waits_for_silent or @has_clash(was.slots) { return @judge() }
-
-  @is_outdated = true
+// Judges the lines, and then what the change has done to the offer, by README.md's rules under
+// "When an offer is replaced". An offer that has to stand may no longer be fair, so it's only held
+// to be the same. One that the node was free to replace has to be as fair as a new one.
+fn Hillside.judge_change(edit self, change: Change) {
+  earlier = copy @offer
   @judge()
-  if @offer is none { @expect_nobody_held_up() } else { expect @offer == was }
+  was = earlier else return
+
+  is_repair = @has_clash(@running)
+  if was.is_agreed or change is :nothing or (change is :demand and is_repair) {
+    expect @offer == was
+    return
+  }
+
+  offer = @offer else return @expect_nothing_to_gain()
+  waits_for_silent = @silent.any(at => was.slots[at] != @running[at])
+  if was.made_in == @now or change is :retirement or waits_for_silent or @has_clash(was.slots) {
+    @expect_nobody_displaced(offer.slots)
+  } else {
+    expect offer == was
+  }
 }
 
 // The node chooses what to offer, and when to replace an offer. The model says what follows.
@@ -252,14 +258,10 @@ fn Hillside.follow_offer(edit self) {
   } else {
     expect version > @newest_version and slots != @running
     @newest_version = version
-    @left_out.clear()
-    @gone_around.clear()
-    @is_held_back = false
-    @is_outdated = false
     @expect_nothing_wasted(slots)
+    @expect_nobody_displaced(slots)
   }
 
-  @gone_around.add_all(@silent)
   expect slots == offer.slots
   expect slots.all(own => own.all(slot => slot < @talks.frame.slot_count))
 
@@ -267,7 +269,6 @@ fn Hillside.follow_offer(edit self) {
   waiting = changed.filter(at => not offer.acknowledged.has(at))
   if not offer.is_agreed {
     expect not @has_clash(slots)
-    if not @is_outdated { @expect_nobody_displaced(slots) }
     has_given_up_slots =
       offer.acknowledged.any(at => @running[at].any(slot => not slots[at].has(slot)))
     offer.is_agreed = waiting.is_empty()
@@ -324,18 +325,17 @@ fn Hillside.expect_nobody_displaced(self, slots: Slots) {
   on_air = [1, 2, 3, 4, 5].filter(at => not @running[at].is_empty())
   whole = [1, 2, 3, 4, 5].filter(at => @route(at) is not none)
   for station in on_air.filter(at => {
-    slots[at].is_empty() and @need(at) > 0 and not @left_out.has(at) and not whole.has(at)
+    slots[at].is_empty() and @need(at) > 0 and not whole.has(at)
   }) {
     for slot in 0..@talks.frame.slot_count {
       expect on_air.any(other => slots[other] == [slot] and @are_near(station, other))
         or whole.any(other => slots[other].has(slot) and @are_near(station, other))
-        or @gone_around.any(other => {
+        or @silent.any(other => {
           slots[other] == @running[other] and slots[other].has(slot) and @are_near(station, other)
         })
     }
   }
 
-  if @is_held_back { return }
   (had, has) = (@deal(@running).0, @deal(slots).0)
   for loser in whole.filter(at => had[at] > 0 and has[at] == 0) {
     for gainer in whole.filter(at => had[at] == 0 and has[at] > 0) {
@@ -353,12 +353,16 @@ fn Hillside.expect_nothing_wasted(self, slots: Slots) {
   }
 }
 
-// The node may only withdraw an offer, or wait for a silent station, if those that aren't silent
-// have nothing to gain. When one comes back, the node has until the next frame to see to it.
-fn Hillside.expect_nobody_held_up(self) {
+// The node may only wait for a silent station if the others have nothing to gain, or if two silent
+// ones clash. When one comes back, the node has until the next frame to see to it.
+fn Hillside.expect_nobody_held_up(self, waiting: [Int]) {
+  if not waiting.any(station => @silent.has(station)) { return }
   of_silent: Slots = List.filled_by(8, at => if @silent.has(at) { @running[at] } else { [] })
-  if @has_clash(of_silent) or @return_frame == @now { return }
+  if not @has_clash(of_silent) and @return_frame != @now { @expect_nothing_to_gain() }
+}
 
+// The running schedule serves those that aren't silent as well as a new one would.
+fn Hillside.expect_nothing_to_gain(self) {
   expect not @has_clash(@running)
   @expect_nothing_wasted(@running)
   for station in [1, 2, 3, 4, 5].filter(at => @told.has(at)) {
@@ -467,7 +471,8 @@ fn Hillside.route(self, source: Int) -> List<Int>? {
   senders
 }
 
-// Deals the quotas by the ticket's words, and returns them with each station's unspent slots.
+// Deals the quotas in the order that README.md gives under "How a radio uses its quota", and
+// returns them with each station's unspent slots.
 fn Hillside.deal(self, slots: Slots) -> (List<Int>, List<Int>) {
   var quotas = List.filled(8, 0), unspent = slots.map(own => Int(own.size))
   loop {
