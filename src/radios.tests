@@ -75,6 +75,8 @@ fn Hillside.new(slot_count: SmallFrame) -> Hillside {
   Hillside { talks, lines: status.lines(talks) }
 }
 
+// ## Playing a step
+
 fn Hillside.play(edit self, step: Step) {
   match step {
     :reports(station, demand, next_hop, hears) => {
@@ -193,6 +195,79 @@ fn Hillside.begin_frame(edit self) {
   @expect_radios_in_their_slots()
 }
 
+// ## What the model works out for itself
+
+fn Hillside.are_linked(self, a: Int, b: Int) -> Bool {
+  @told.any((at, told) => {
+    (at == a and [told.next_hop, told.hears].has(b))
+      or (at == b and [told.next_hop, told.hears].has(a))
+  })
+}
+
+fn Hillside.are_near(self, a: Int, b: Int) -> Bool {
+  @are_linked(a, b) or [0, 1, 2, 3, 4, 5, 6, 7].any(c => @are_linked(a, c) and @are_linked(c, b))
+}
+
+fn Hillside.has_clash(self, slots: Slots) -> Bool {
+  any a in 0..8 {
+    any b in 0..a { slots[a].any(slot => slots[b].has(slot)) and @are_near(a, b) }
+  }
+}
+
+fn Hillside.need(self, relay: Int) -> Int {
+  var total = 0
+  for source, told in @told {
+    var at = source
+    for _ in 0..8 {
+      if at != relay { at = @told.get(at)?.next_hop else at }
+    }
+
+    if at == relay { total += told.demand }
+  }
+
+  total
+}
+
+// The stations that send a packet from this one, or none if it wouldn't reach the post.
+fn Hillside.route(self, source: Int) -> List<Int>? {
+  var senders = List<Int>(), at = source
+  while at != 0 {
+    if senders.has(at) { return none }
+    senders.push(at)
+    at = (try @told.get(at)).next_hop
+  }
+
+  senders
+}
+
+// Deals the quotas in the order that README.md gives under "How a radio uses its quota", and
+// returns them with each station's unspent slots.
+fn Hillside.deal(self, slots: Slots) -> (List<Int>, List<Int>) {
+  var quotas = List.filled(8, 0), unspent = slots.map(own => Int(own.size))
+  loop {
+    var able = List<(Bool, Int, Int, Int)>()
+    for source, told in @told {
+      route = @route(source) else continue
+      if quotas[source] < told.demand and route.all(at => unspent[at] > 0) {
+        able.push((not @priority.has(source), quotas[source], -route.size, source))
+      }
+    }
+
+    (_, _, _, first) = able.min() else return (quotas, unspent)
+    quotas[first] += 1
+    for at in @route(first) else [] { unspent[at] -= 1 }
+  }
+}
+
+// The stations whose quota is below what they send.
+fn Hillside.limited(self, quotas: [Int]) -> List<Int> {
+  [1, 2, 3, 4, 5].filter(at => quotas[at] < (@told.get(at)?.demand else 0))
+}
+
+fn Hillside.is_held(self) -> Bool { @wants_hold and @offer is none }
+
+// ## Following the node
+
 // Reads the node's lines again, and holds them to the model.
 fn Hillside.judge(edit self) {
   @lines = status.lines(@talks)
@@ -204,12 +279,14 @@ fn Hillside.judge(edit self) {
   @follow_offer()
   waiting = numbers(@lines[0], "waiting_for")
   @frames_owed = Map.of(waiting, station => (station, @frames_owed.get(station) else 0))
-  expect numbers(@lines[0], "silent_stations") == @silent.keys().sorted()
 
   @expect_nobody_held_up(waiting)
   @expect_silent_left_alone()
   @expect_true_lines()
   @expect_true_quotas()
+  @expect_true_silences()
+  @expect_true_hold()
+  @expect_true_ending()
   @expect_all_slots_usable()
 }
 
@@ -285,6 +362,8 @@ fn Hillside.follow_offer(edit self) {
   @offer = offer
 }
 
+// ## Radios keep to their slots
+
 // However much news it has missed, no radio transmits outside the running schedule.
 fn Hillside.expect_radios_in_their_slots(self) {
   for station, radio in @radios {
@@ -301,26 +380,11 @@ fn Hillside.expect_all_slots_usable(self) {
   }
 }
 
-fn Hillside.are_linked(self, a: Int, b: Int) -> Bool {
-  @told.any((at, told) => {
-    (at == a and [told.next_hop, told.hears].has(b))
-      or (at == b and [told.next_hop, told.hears].has(a))
-  })
-}
+// ## Plans are fair
 
-fn Hillside.are_near(self, a: Int, b: Int) -> Bool {
-  @are_linked(a, b) or [0, 1, 2, 3, 4, 5, 6, 7].any(c => @are_linked(a, c) and @are_linked(c, b))
-}
-
-fn Hillside.has_clash(self, slots: Slots) -> Bool {
-  any a in 0..8 {
-    any b in 0..a { slots[a].any(slot => slots[b].has(slot)) and @are_near(a, b) }
-  }
-}
-
-// A station whose route is broken is silenced only if each slot goes to a whole route, stays with a
-// silent station, or is the last of one near it that's on the air. A station that has a quota
-// doesn't lose it all to an equal behind it that has none.
+// A station whose route is broken goes off the air only if each slot goes to a whole route, stays
+// with a silent station, or is the last of one near it that's on the air. A station that has a
+// quota doesn't lose it all to an equal behind it that has none.
 fn Hillside.expect_nobody_displaced(self, slots: Slots) {
   on_air = [1, 2, 3, 4, 5].filter(at => not @running[at].is_empty())
   whole = [1, 2, 3, 4, 5].filter(at => @route(at) is not none)
@@ -425,19 +489,7 @@ fn Hillside.expect_silent_left_alone(self) {
   for station in @silent { expect offer.slots[station] == @running[station] }
 }
 
-fn Hillside.need(self, relay: Int) -> Int {
-  var total = 0
-  for source, told in @told {
-    var at = source
-    for _ in 0..8 {
-      if at != relay { at = @told.get(at)?.next_hop else at }
-    }
-
-    if at == relay { total += told.demand }
-  }
-
-  total
-}
+// ## The lines are true
 
 fn Hillside.expect_true_lines(self) {
   lines = @lines
@@ -459,54 +511,36 @@ fn Hillside.expect_true_lines(self) {
   }
 }
 
-// The stations that send a packet from this one, or none if it wouldn't reach the post.
-fn Hillside.route(self, source: Int) -> List<Int>? {
-  var senders = List<Int>(), at = source
-  while at != 0 {
-    if senders.has(at) { return none }
-    senders.push(at)
-    at = (try @told.get(at)).next_hop
-  }
-
-  senders
-}
-
-// Deals the quotas in the order that README.md gives under "How a radio uses its quota", and
-// returns them with each station's unspent slots.
-fn Hillside.deal(self, slots: Slots) -> (List<Int>, List<Int>) {
-  var quotas = List.filled(8, 0), unspent = slots.map(own => Int(own.size))
-  loop {
-    var able = List<(Bool, Int, Int, Int)>()
-    for source, told in @told {
-      route = @route(source) else continue
-      if quotas[source] < told.demand and route.all(at => unspent[at] > 0) {
-        able.push((not @priority.has(source), quotas[source], -route.size, source))
-      }
-    }
-
-    (_, _, _, first) = able.min() else return (quotas, unspent)
-    quotas[first] += 1
-    for at in @route(first) else [] { unspent[at] -= 1 }
-  }
-}
-
 fn Hillside.expect_true_quotas(self) {
   (quotas, _) = @deal(@running)
-  limited = [1, 2, 3, 4, 5].filter(at => quotas[at] < (@told.get(at)?.demand else 0))
+  limited = @limited(quotas)
+  for at in 1..=7 {
+    if limited.has(at) {
+      expect @lines[at].trim_suffix(" silent=yes").ends_with(" quota={quotas[at]}")
+    } else {
+      expect not @lines[at].contains("quota")
+    }
+  }
+}
+
+fn Hillside.expect_true_silences(self) {
+  expect numbers(@lines[0], "silent_stations") == @silent.keys().sorted()
   for at in 1..=7 {
     line = @lines[at].trim_suffix(" silent=yes")
     expect (line != @lines[at]) == @silent.has(at) and not line.contains("silent")
-    if limited.has(at) {
-      expect line.ends_with(" quota={quotas[at]}")
-    } else {
-      expect not line.contains("quota")
-    }
   }
+}
 
+fn Hillside.expect_true_hold(self) {
+  expect @lines.count(line => line.contains("held")) == if @is_held() { 1 } else { 0 }
+}
+
+// The post's line ends with the lists that aren't empty, in this order, and then with a hold.
+fn Hillside.expect_true_ending(self) {
   var ending = ""
   for (name, list) in [
     ("priority", @priority.keys()),
-    ("limited", limited),
+    ("limited", @limited(@deal(@running).0)),
     ("silent", @silent.keys()),
   ] {
     expect @lines[0].contains(" {name}_stations=") == not list.is_empty()
@@ -515,11 +549,11 @@ fn Hillside.expect_true_quotas(self) {
     }
   }
 
-  is_held = @wants_hold and @offer is none
-  expect @lines.count(line => line.contains("held")) == if is_held { 1 } else { 0 }
-  if is_held { ending.add(" held=yes") }
+  if @is_held() { ending.add(" held=yes") }
   expect @lines[0].ends_with(ending)
 }
+
+// ## Sessions
 
 // Once the reports stop, it takes two switches at most to come to rest with no clash. With silent
 // stations, there may be one more to go around them, and one to take them back.
