@@ -4,7 +4,7 @@
 // stays.
 import server/store
 import ./frame { Frame, FrameNumber }
-import ./network { Network, Report, Station, station_count }
+import ./network { Network, post, Report, Station, station_count }
 import ./planner
 import ./proposal { offer_notice, Proposal }
 import ./schedule {
@@ -232,6 +232,10 @@ pub data FrameIsFixed {}
 // Keeps all that the post has said, which holds in any frame.
 pub fn Negotiation.set_frame(edit self, frame: Frame) {
   claim if succeeds { identical(self, Negotiation { ..old self, frame }) }
+  claim if succeeds {
+    @last_version == 0
+      and every station in 0..station_count { station == post or not @network.reports.has(station) }
+  }
 
   if @is_frame_fixed() { fail FrameIsFixed {} }
   @frame = frame

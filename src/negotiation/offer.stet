@@ -23,6 +23,33 @@ fn Negotiation.decide(
   cause: Cause,
   now: FrameNumber,
 ) -> Verdict {
+  spec is_repair = @next is not none and not is_clash_free(network, @running)
+
+  claim (result is :wait)
+    == (@is_hold_requested
+      or (@next is some(next) and next.is_agreed)
+      or (cause is :demand and is_repair))
+  claim if result is :withdraw { is_clash_free(network, @running) }
+  claim if result is :keep {
+    @next is some(offer)
+      and is_clash_free(network, offer.schedule)
+      and if can_repair_around(network, @running, silent) {
+        every at in silent {
+          offer.schedule.slots[at] == @running.slots[at] or offer.acknowledged.has(at)
+        }
+      }
+  }
+
+  claim if result is :offer(schedule) {
+    fits_frame(schedule, @frame.slot_count)
+      and is_clash_free(network, schedule)
+      and (any at in 0..station_count { schedule.slots[at] != @running.slots[at] })
+      and (cause is :retirement or not @has_firm_offer(network, silent, now))
+      and if can_repair_around(network, @running, silent) {
+        every at in silent { schedule.slots[at] == @running.slots[at] }
+      }
+  }
+
   if @is_hold_requested or (@next is some(next) and next.is_agreed) { return :wait }
 
   // A demand that kept changing could otherwise put the repair of a clash off for good.
@@ -31,6 +58,7 @@ fn Negotiation.decide(
   (planned, planned_around) = @plan(network, silent)
   changed = @running.changed_by(planned)
   if changed.is_empty() { return :withdraw }
+  prove changed.has(changed.key_at(0))  // This is a station that a new offer would wait for.
 
   offer = @next else return :offer(planned)
   if offer.schedule.has_clash(network) { return :offer(planned) }
@@ -56,11 +84,16 @@ fn Negotiation.decide(
 
 // Takes on the network, and does what `decide` says.
 fn Negotiation.revise(edit self, take network: Network, cause: Cause, now: FrameNumber) {
+  proved require if cause is :demand { have_same_links(@network, network) }
   claim cause is :retirement or spares_offer(old self, self, now)
   claim if cause is :retirement { not @is_stuck() }
   claim not @ignores_clash()
   claim cause is :demand or not @blocks_repair()
   claim gives_notice(old self, self, now)
+
+  if cause is :demand {
+    proof same_links_same_clashes(@network, network, @running, @silence.stations)
+  }
 
   silent = @silence.with_overdue(@waiting_for(), now)
   verdict = @decide(network, silent, cause, now)
@@ -87,7 +120,7 @@ fn Negotiation.revise(edit self, take network: Network, cause: Cause, now: Frame
 fn Negotiation.plan(self, network: Network, silent: Set<Station>) -> (Schedule, Set<Station>) {
   claim fits_frame(result.0, @frame.slot_count)
   claim is_clash_free(network, result.0)
-  claim if not is_clash_free(network, @running) and is_clash_free_among(network, @running, silent) {
+  claim if can_repair_around(network, @running, silent) {
     every station in silent { result.0.slots[station] == @running.slots[station] }
   }
 

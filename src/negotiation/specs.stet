@@ -94,17 +94,25 @@ spec fn gives_notice(before: Negotiation, after: Negotiation, now: FrameNumber) 
   }
 }
 
-// After an offer's first frame, its acknowledgments can't go stale, unless it has come to clash,
-// waits for a silent station or is withdrawn. Only in its first frame is an offer 4 frames ahead.
+// A firm offer's acknowledgments can't go stale, unless it's withdrawn.
 spec fn spares_offer(before: Negotiation, after: Negotiation, now: FrameNumber) -> Bool {
-  if before.next is some(was)
-      and was.from < now + 4
-      and is_clash_free(after.network, was.schedule)
-      and every at in after.silence.stations {
-        was.schedule.slots[at] == before.running.slots[at]
-      } {
-    after.next == was or after.next is none
+  if before.has_firm_offer(after.network, after.silence.stations, now) {
+    after.next == before.next or after.next is none
   }
+}
+
+// An offer is firm after its first frame, unless it has come to clash or waits for a silent
+// station. Only in its first frame is an offer 4 frames ahead.
+spec fn Negotiation.has_firm_offer(
+  self,
+  network: Network,
+  silent: Set<Station>,
+  now: FrameNumber,
+) -> Bool {
+  @next is some(offer)
+    and offer.from < now + 4
+    and is_clash_free(network, offer.schedule)
+    and every at in silent { offer.schedule.slots[at] == @running.slots[at] }
 }
 
 // From an offer's frame on, a radio that has acknowledged it stays off the slots that it's giving
@@ -127,4 +135,15 @@ spec fn is_same_for_others(before: Schedule, after: Schedule, station: Station) 
   every other in 0..station_count {
     other == station or after.slots[other] == before.slots[other]
   }
+}
+
+spec fn have_same_links(one: Network, other: Network) -> Bool {
+  every a in 0..station_count {
+    every b in 0..station_count { one.has_link(a, b) == other.has_link(a, b) }
+  }
+}
+
+// There's a clash, and it isn't between two silent stations.
+spec fn can_repair_around(network: Network, running: Schedule, silent: Set<Station>) -> Bool {
+  not is_clash_free(network, running) and is_clash_free_among(network, running, silent)
 }
