@@ -118,7 +118,7 @@ fn Quotas.deal_among(edit self, network: Network, schedule: Schedule, group: [St
   routes = traffic.routes(network)
   var round = copy group
   while not round.is_empty() {
-    invariant @fits(network, schedule)
+    invariant @fits(network, schedule)  // No round spends a slot that isn't there.
     invariant every source in round { group.has(source) }
 
     var next_round = List<Station>()
